@@ -1,0 +1,21 @@
+# Notes
+
+## Open questions about the spec
+- **Is it enough to pass through a goal without knowing it?** We say no. A plan stops only when
+  every state that's still possible is a goal, since a script has to know when to stop.
+- **Which set is "a set of states it can't resolve"?** The whole list of starts would always do, and
+  would tell the user nothing. We return some of the starts: a group that has no plan, but would have
+  one if any member were left out.
+- **Does "try again until it works" count as a plan?** We say no. The bad outcome could come every
+  time, and the spec asks for finitely many steps under every outcome.
+
+## Rules that must always hold
+1. If I follow a plan, I end at a goal, whichever listed state I started in and whichever listed
+   outcomes happen.
+2. A plan always ends. It never sends me round in a circle.
+3. A plan never has me take an action that isn't allowed in a state that I might be in.
+4. What a plan tells me to do depends only on what I've observed, and it has a branch for everything
+   that I could observe.
+5. I'm told that states can't be resolved only if no plan exists for them.
+
+## Other rules

@@ -1,0 +1,3 @@
+// Builds branching plans for a world whose starting state is uncertain.
+
+pub module
