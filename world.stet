@@ -1,0 +1,47 @@
+// What the user knows: which states are goals, and what each action may do in each state.
+
+// One way that an action may turn out: the state that it leaves, and what the script sees.
+pub data Outcome<State, Observation> { state: State, seen: Observation }
+
+// An action is allowed in just those states where it has an outcome. So an allowed action with no
+// outcomes, which would seem to solve anything, can't be described.
+pub type World<State: Key + Copy + Owned, Action: Key + Copy + Owned, Observation: Key + Copy + Owned> {
+  pub readonly goals: Set<State>,
+  pub readonly moves: Map<State, Map<Action, List<Outcome<State, Observation>>>>,
+}
+
+// Makes a world that has these goals, and in which nothing is allowed yet.
+pub fn World.new(goals: [State]) -> World<State, Action, Observation> {
+  claim every state: State { result.is_goal(state) == goals.has(state) }
+  claim every state: State {
+    every action: Action { result.outcomes(state, action).is_empty() }
+  }
+
+  World { goals: Set.of(goals), moves: Map() }
+}
+
+// Allows an action in the state `from`, and lists one of its outcomes there: it may leave the state
+// `to` and show `seen`. Call this once for each outcome.
+pub fn World.add(edit self, action: Action, from: State, to: State, seen: Observation) {
+  claim @outcomes(from, action) == (old self).outcomes(from, action) + [Outcome { state: to, seen }]
+  claim every state: State {
+    every other: Action {
+      (state == from and other == action)
+        or @outcomes(state, other) == (old self).outcomes(state, other)
+    }
+  }
+
+  claim identical(@goals, old @goals)
+
+  @moves.get_or_insert(from, Map()).get_or_insert(action, []).push(Outcome { state: to, seen })
+}
+
+pub fn World.is_goal(self, state: State) -> Bool { @goals.has(state) }
+
+// Returns what an action may do in a state, which is nothing if it isn't allowed there.
+pub fn World.outcomes(self, state: State, action: Action) -> [Outcome<State, Observation>] {
+  from self
+
+  actions = @moves.get(state) else return []
+  actions.get(action) else []
+}
