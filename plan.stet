@@ -1,0 +1,95 @@
+// A plan, and a run that follows it. Neither knows anything of states, so what they do can depend
+// only on what was observed.
+
+// A step either ends the plan, or has an action to take and, for each thing that may then be seen,
+// the position of the step to go on to.
+pub type Step<Action: Key + Copy + Owned, Observation: Key + Copy + Owned> =
+  | done
+  | act(Action, Map<Observation, Size>)
+
+// A plan begins at step 0. Branches may lead to the same step, but only ever to a later one.
+pub type Plan<Action: Key + Copy + Owned, Observation: Key + Copy + Owned> {
+  pub readonly steps: List<Step<Action, Observation>>,
+}
+  claim @steps.size > 0
+  claim every at, step in @steps {
+    if step is :act(_, branches) {
+      every _, next in branches { at < next < @steps.size }
+    }
+  }
+
+// Makes a plan from steps that were saved or written by hand. Returns none if there are no steps,
+// or if a branch doesn't lead to a later one.
+pub fn Plan.of(take steps: List<Step<Action, Observation>>) -> Plan<Action, Observation>? {
+  claim if result is some(plan) { identical(plan.steps, old steps) }
+
+  if steps.is_empty() { return none }
+  for at, step in steps {
+    :act(_, branches) = step else continue
+    if not branches.all((_, next) => at < next < steps.size) { return none }
+  }
+
+  Plan { steps }
+}
+
+// Returns the number of actions on the plan's longest path.
+pub fn Plan.depth(self) -> Int {
+  var depths = List.filled(@steps.size, 0)
+  for at, step in reverse @steps {
+    :act(_, branches) = step else continue
+    depths[at] = 1
+    for _, next in branches { depths[at] = max(depths[at], depths[next] + 1) }
+  }
+
+  depths[0]
+}
+
+Plan<Action: Key + Copy + Owned + Shown, Observation: Key + Copy + Owned + Shown> is Shown {
+  fn text(self) -> Text {
+    var lines = List<Text>()
+    for at, step in @steps {
+      match step {
+        :done => lines.push("{at}: done")
+        :act(action, branches) => {
+          choices = branches.map((seen, next) => "{seen} -> {next}")
+          lines.push("{at}: {action} ({choices.join(", ")})")
+        }
+      }
+    }
+
+    lines.join("\n")
+  }
+}
+
+// A script's place in a plan.
+pub type Run<Action: Key + Copy + Owned, Observation: Key + Copy + Owned> {
+  pub readonly plan: read Plan<Action, Observation>,
+  pub readonly step: Size,
+}
+  claim @step < @plan.steps.size
+
+// The plan has no branch for what was seen at this step, so the world isn't as it was described.
+pub data Unexpected { step: Size }
+
+Unexpected is Shown {
+  fn text(self) -> LogLine {
+    "step {@step} of the plan has no branch for what was observed"
+  }
+}
+
+pub fn Plan.start(self) -> Run<Action, Observation> { Run { plan: self, step: 0 } }
+
+// Returns the action to take now, or none if the plan is done.
+pub fn Run.action(self) -> Action? {
+  :act(action, _) = @plan.steps[@step] else return none
+  action
+}
+
+// Moves on, given what was seen after taking the action. If it fails, the run stays where it was.
+pub fn Run.observe(edit self, seen: Observation) fails Unexpected {
+  claim identical(@plan, old @plan)
+  claim if succeeds { @step > old @step } else { @step == old @step }
+
+  :act(_, branches) = @plan.steps[@step] else fail Unexpected { step: @step }
+  @step = branches.get(seen) else fail Unexpected { step: @step }
+}
