@@ -1,0 +1,37 @@
+// This file is only here for its proofs, which say what the package's definitions mean for a
+// script.
+
+import ./check { works_from }
+import ./plan { Plan }
+import ./world { World }
+
+// Plays a script that follows a plan against a device whose state it can't see. `luck` chooses the
+// outcome at each step, so it covers all that the device could do. Returns whether every action was
+// allowed, every observation had a branch, and the device ended at a goal.
+pub fn script_recovers(
+  world: World<Text, Text, Text>,
+  plan: Plan<Text, Text>,
+  start: Text,
+  luck: [Size],
+) -> Bool {
+  require luck.size == plan.steps.size
+
+  claim if works_from(world, plan, 0, start) { result }
+  claim terminates
+  claim never panics
+
+  var state = start, run = plan.start()
+  while run.action() is some(action) {
+    invariant identical(run.plan, plan)
+    invariant if works_from(world, plan, 0, start) { works_from(world, plan, run.step, state) }
+    decreases plan.steps.size - run.step
+
+    outcomes = world.outcomes(state, action)
+    if outcomes.is_empty() { return false }
+    outcome = outcomes[luck[run.step] % outcomes.size]
+    state = outcome.state
+    run.observe(outcome.seen) catch _ { return false }
+  }
+
+  world.is_goal(state)
+}
