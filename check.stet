@@ -1,24 +1,18 @@
 // What it means for a plan to work, and a check that's proved to decide it.
 
-import ./plan { Plan }
-import ./world { World }
+part of lookfirst
 
 // Whether following a plan from the step `at`, with the world in this state, takes only allowed
 // actions and ends at a goal, whatever the outcomes are.
-pub spec fn works_from<State: Key + Copy + Owned, Action: Key + Copy + Owned, Observation: Key + Copy + Owned>(
-  world: World<State, Action, Observation>,
-  plan: Plan<Action, Observation>,
-  at: Int,
-  state: State,
-) -> Bool {
+pub spec fn World.works_from(self, plan: Plan<Action, Observation>, at: Int, state: State) -> Bool {
   decreases plan.steps.size - at
 
   if not 0 <= at < plan.steps.size { return false }
-  :act(action, branches) = plan.steps[at] else return world.is_goal(state)
-  world.outcomes(state, action).size > 0 and every outcome in world.outcomes(state, action) {
+  :act(action, branches) = plan.steps[at] else return @is_goal(state)
+  @outcomes(state, action).size > 0 and every outcome in @outcomes(state, action) {
     branches.get(outcome.seen) is some(next)
       and next > at
-      and works_from(world, plan, next, outcome.state)
+      and @works_from(plan, next, outcome.state)
   }
 }
 
@@ -27,31 +21,32 @@ pub data Flaw<State, Observation> { step: Size, state: State, reason: Reason<Obs
 
 pub type Reason<Observation> = not_a_goal | not_allowed | no_branch(Observation)
 
-// Returns a way that the plan can go wrong, or none if it works from every one of the starts.
-pub fn find_flaw<State: Key + Copy + Owned, Action: Key + Copy + Owned, Observation: Key + Copy + Owned>(
-  world: World<State, Action, Observation>,
+// Returns a way that the plan can go wrong, or none if it works from every one of the starts. Use
+// it on a plan that was written by hand, or made before the world changed.
+pub fn World.find_flaw(
+  self,
   starts: [State],
   plan: Plan<Action, Observation>,
 ) -> Flaw<State, Observation>? {
-  claim (result is none) == every start in starts { works_from(world, plan, 0, start) }
+  claim (result is none) == every start in starts { @works_from(plan, 0, start) }
 
   // The states that the world may be in at each step. Branches only lead forward, so a step's set
   // is complete by the time that the loop comes to it.
   var possible = List.filled(plan.steps.size, Set<State>())
   possible[0] = Set.of(starts)
-  spec plan_works = every start in starts { works_from(world, plan, 0, start) }
+  spec plan_works = every start in starts { @works_from(plan, 0, start) }
   for at in 0..plan.steps.size {
     invariant possible.size == plan.steps.size
-    invariant plan_works == all_work_from(world, plan, possible, at)
+    invariant plan_works == @all_work_from(plan, possible, at)
 
     states = possible[at].keys()
     for done, state in states {
       invariant possible.size == plan.steps.size
       invariant plan_works
-        == (all_work_from(world, plan, possible, at + 1)
-          and every left in states[done..] { works_from(world, plan, at, left) })
+        == (@all_work_from(plan, possible, at + 1)
+          and every left in states[done..] { @works_from(plan, at, left) })
 
-      if take_step(world, plan, at, state, edit possible) is some(reason) {
+      if @take_step(plan, at, state, edit possible) is some(reason) {
         return Flaw { step: at, state, reason }
       }
     }
@@ -62,8 +57,8 @@ pub fn find_flaw<State: Key + Copy + Owned, Action: Key + Copy + Owned, Observat
 
 // Takes one step in one state. Adds each state that may follow to the set of the step that it leads
 // to, or returns why the step can't be taken.
-fn take_step<State: Key + Copy + Owned, Action: Key + Copy + Owned, Observation: Key + Copy + Owned>(
-  world: World<State, Action, Observation>,
+fn World.take_step(
+  self,
   plan: Plan<Action, Observation>,
   at: Size,
   state: State,
@@ -73,22 +68,22 @@ fn take_step<State: Key + Copy + Owned, Action: Key + Copy + Owned, Observation:
 
   claim possible.size == plan.steps.size
   claim if result is none {
-    all_work_from(world, plan, possible, at + 1)
-      == (all_work_from(world, plan, old possible, at + 1) and works_from(world, plan, at, state))
+    @all_work_from(plan, possible, at + 1)
+      == (@all_work_from(plan, old possible, at + 1) and @works_from(plan, at, state))
   } else {
-    not works_from(world, plan, at, state)
+    not @works_from(plan, at, state)
   }
 
   :act(action, branches) = plan.steps[at]
-    else return if world.is_goal(state) { none } else { :not_a_goal }
-  outcomes = world.outcomes(state, action)
+    else return if @is_goal(state) { none } else { :not_a_goal }
+  outcomes = @outcomes(state, action)
   if outcomes.is_empty() { return :not_allowed }
   for done, outcome in outcomes {
     invariant possible.size == plan.steps.size
     invariant every earlier in outcomes[..done] { branches.has(earlier.seen) }
-    invariant all_work_from(world, plan, possible, at + 1)
-      == (all_work_from(world, plan, old possible, at + 1) and every earlier in outcomes[..done] {
-        branches.get(earlier.seen) is some(next) and works_from(world, plan, next, earlier.state)
+    invariant @all_work_from(plan, possible, at + 1)
+      == (@all_work_from(plan, old possible, at + 1) and every earlier in outcomes[..done] {
+        branches.get(earlier.seen) is some(next) and @works_from(plan, next, earlier.state)
       })
 
     next = branches.get(outcome.seen) else return :no_branch(outcome.seen)
@@ -99,15 +94,15 @@ fn take_step<State: Key + Copy + Owned, Action: Key + Copy + Owned, Observation:
 }
 
 // Whether the plan works from each step, beginning with `first`, in all of that step's states.
-spec fn all_work_from<State: Key + Copy + Owned, Action: Key + Copy + Owned, Observation: Key + Copy + Owned>(
-  world: World<State, Action, Observation>,
+spec fn World.all_work_from(
+  self,
   plan: Plan<Action, Observation>,
   possible: [Set<State>],
   first: Int,
 ) -> Bool {
   every at, states in possible {
     if at >= first {
-      every state in states { works_from(world, plan, at, state) }
+      every state in states { @works_from(plan, at, state) }
     }
   }
 }

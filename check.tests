@@ -1,5 +1,3 @@
-import ./plan { Step }
-
 fn act(action: Text, branches: List<(Text, Size)>) -> Step<Text, Text> {
   :act(action, Map.of_pairs(branches))
 }
@@ -15,7 +13,7 @@ fn device() -> World<Text, Text, Text> {
 }
 
 fn flaw_in(take steps: List<Step<Text, Text>>) -> Flaw<Text, Text>? {
-  find_flaw(device(), ["ready", "hung"], Plan.of(steps) else panic("the steps lead forward"))
+  device().find_flaw(["ready", "hung"], Plan.of(steps) else panic("the steps lead forward"))
 }
 
 test "a plan that looks first has no flaw" {

@@ -1,6 +1,8 @@
 // A plan, and a run that follows it. Neither knows anything of states, so what they do can depend
 // only on what was observed.
 
+part of lookfirst
+
 // A step either ends the plan, or has an action to take and, for each thing that may then be seen,
 // the position of the step to go on to.
 pub type Step<Action: Key + Copy + Owned, Observation: Key + Copy + Owned> =

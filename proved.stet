@@ -1,9 +1,7 @@
 // This file is only here for its proofs, which say what the package's definitions mean for a
 // script.
 
-import ./check { works_from }
-import ./plan { Plan }
-import ./world { World }
+import ./lookfirst { Plan, World }
 
 // Plays a script that follows a plan against a device whose state it can't see. `luck` chooses the
 // outcome at each step, so it covers all that the device could do. Returns whether every action was
@@ -16,14 +14,14 @@ pub fn script_recovers(
 ) -> Bool {
   require luck.size == plan.steps.size
 
-  claim if works_from(world, plan, 0, start) { result }
+  claim if world.works_from(plan, 0, start) { result }
   claim terminates
   claim never panics
 
   var state = start, run = plan.start()
   while run.action() is some(action) {
     invariant identical(run.plan, plan)
-    invariant if works_from(world, plan, 0, start) { works_from(world, plan, run.step, state) }
+    invariant if world.works_from(plan, 0, start) { world.works_from(plan, run.step, state) }
     decreases plan.steps.size - run.step
 
     outcomes = world.outcomes(state, action)

@@ -1,5 +1,7 @@
 // What the user knows: which states are goals, and what each action may do in each state.
 
+part of lookfirst
+
 // One way that an action may turn out: the state that it leaves, and what the script sees.
 pub data Outcome<State, Observation> { state: State, seen: Observation }
 
