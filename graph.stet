@@ -1,0 +1,102 @@
+// A world whose states, actions and observations are numbered from 0, as the search needs it.
+
+pub type StateId = u32
+pub type ActionId = u32
+pub type ObservationId = u32
+
+// One outcome of an action in some state.
+pub data Arrow { action: ActionId, seen: ObservationId, to: StateId }
+
+// The states that are possible after seeing something, in order and without repeats.
+pub data Branch { seen: ObservationId, states: List<StateId> }
+
+pub type Graph {
+  is_goal: List<Bool>,
+  arrows: List<List<Arrow>>,  // Each state's are sorted by action.
+
+  // How many actions a state needs at worst, for a script that can always see the state. It's none
+  // if even that script can't be sure to reach a goal.
+  pub readonly distances: List<Int?>,
+}
+
+pub fn Graph.new(take is_goal: List<Bool>, take arrows: List<List<Arrow>>) -> Graph {
+  require is_goal.size == arrows.size
+
+  for edit row in arrows { row.sort_by_int(arrow => arrow.action) }
+  distances = distances_to_goal(is_goal, arrows)
+  Graph { is_goal, arrows, distances }
+}
+
+// An action in a state, and the number of its outcomes that have no distance yet.
+type Pending { state: Size, outcomes: Size }
+
+// Works back from the goals, nearest first. An action gives its state a distance once all of its
+// outcomes have one.
+fn distances_to_goal(is_goal: [Bool], arrows: [List<Arrow>]) -> List<Int?> {
+  var pending = List<Pending>(), leading_to = List.filled(arrows.size, List<Size>())
+  for state, row in arrows {
+    for outcomes in row.chunks_by(arrow => arrow.action) {
+      for arrow in outcomes { leading_to[arrow.to].push(pending.size) }
+      pending.push(Pending { state, outcomes: outcomes.size })
+    }
+  }
+
+  var distances: List<Int?> = is_goal.map(goal => if goal { some(0) } else { none })
+  var queue = Deque<(Size, Int)>()
+  for state, goal in is_goal {
+    if goal { queue.push_back((state, 0)) }
+  }
+
+  while queue.pop_front() is some((state, distance)) {
+    for at in leading_to[state] {
+      edit action = pending[at]
+      action.outcomes -= 1
+      if action.outcomes == 0 and distances[action.state] is none {
+        distances[action.state] = distance + 1
+        queue.push_back((action.state, distance + 1))
+      }
+    }
+  }
+
+  distances
+}
+
+pub fn Graph.are_goals(self, states: [StateId]) -> Bool { states.all(state => @is_goal[state]) }
+
+// Returns the actions that are allowed in a state, in order.
+pub fn Graph.actions(self, state: StateId) -> List<ActionId> {
+  var actions = @arrows[state].map(arrow => arrow.action)
+  actions.dedup()
+  actions
+}
+
+// Takes an action in a set of states, and groups the states that may follow by what is seen, in
+// order of that. Returns none unless the action is allowed in every state.
+pub fn Graph.split(self, states: [StateId], action: ActionId) -> List<Branch>? {
+  var outcomes = List<(ObservationId, StateId)>()
+  for state in states {
+    row = @arrows[state]
+    first = row.partition_point(arrow => arrow.action < action)
+    var at = first
+    while at < row.size and row[at].action == action {
+      outcomes.push((row[at].seen, row[at].to))
+      at += 1
+    }
+
+    if at == first { return none }
+  }
+
+  outcomes.sort()
+  outcomes.dedup()
+  outcomes
+    .chunks_by(((seen, _)) => seen)
+    .map(group => Branch { seen: group[0].0, states: group.map(((_, to)) => to) })
+}
+
+// Guesses how much work a set of states needs, so that a set looks easier if it's smaller or nearer
+// to the goals. Returns none if one of its states is sure to have no plan.
+pub fn Graph.difficulty(self, states: [StateId]) -> Int? {
+  var total = 0
+  for state in states { total += try @distances[state] }
+  total
+}
