@@ -2,4 +2,4 @@
 
 pub module
 
-part world, plan, check
+part world, plan, check, solve

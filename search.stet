@@ -1,0 +1,147 @@
+// A best-first search over sets of states that can't be told apart.
+//
+// A set is solved if its states are all goals, or if some action has branches that are all solved.
+// An attempt at an action waits on one unsolved branch at a time, and only that branch is explored.
+// Since a set is only ever solved by sets that were solved before it, no plan can have a cycle.
+
+import ./graph { ActionId, Graph, ObservationId, StateId }
+
+// A step's action, and the position of the step that follows each observation.
+pub data Choice { action: ActionId, branches: List<(ObservationId, Size)> }
+
+type SetId = Size
+
+// A set's `step` is a position in `Search.steps`.
+type Status = unexplored | open | solved(Size)
+
+type Node { status: Status = :unexplored, waiting: List<Attempt> = [] }
+
+// An action that a set allows, and that hasn't been tried there yet.
+type Candidate { difficulty: Int, set: SetId, action: ActionId }
+
+// An action that's being tried. Its first `solved_count` branches are known to be solved.
+type Attempt {
+  set: SetId,
+  action: ActionId,
+  branches: List<(ObservationId, SetId)>,
+  solved_count: Size,
+}
+
+type Search {
+  graph: read Graph,
+  nodes: Map<List<StateId>, Node> = Map(),  // A SetId is a position in this.
+  candidates: Heap<Candidate> = Heap(),
+  resumed: Deque<Attempt> = Deque(),  // The branch that each was waiting on has been solved.
+
+  // Each step comes after those that it leads to, and none means "done". Sets that are solved in
+  // the same way share a step.
+  steps: Map<Choice?, ()> = Map(),
+}
+
+// Returns a plan's steps, in which none means "done", or else none if the states have no plan.
+// They have to be in order, without repeats.
+pub fn find_plan(graph: Graph, states: [StateId]) -> List<Choice?>? {
+  require not states.is_empty()
+
+  var search = Search { graph }
+  root = search.intern(states)
+  search.explore(root)
+  loop {
+    if search.status(root) is :solved(step) { return search.steps_from(step) }
+    if search.resumed.pop_front() is some(attempt) {
+      search.advance(attempt)
+    } else {
+      search.attempt(try search.candidates.pop(is_more_promising))
+    }
+  }
+}
+
+// Older sets win ties, so that where nothing looks better the search is breadth first.
+fn is_more_promising(a: Candidate, b: Candidate) -> Bool {
+  (a.difficulty, a.set, a.action) < (b.difficulty, b.set, b.action)
+}
+
+fn Search.intern(edit self, states: [StateId]) -> SetId {
+  @nodes.position_or_insert(states, Node {})
+}
+
+fn Search.status(self, set: SetId) -> Status { @nodes.value_at(set).status }
+
+// Solves a new set if it's at the goal, and otherwise lists the actions that are worth trying.
+fn Search.explore(edit self, set: SetId) {
+  states = @nodes.key_at(set)
+  if @graph.are_goals(states) { return @solve(set, none) }
+  for action in @graph.actions(states[0]) {
+    if @difficulty_after(states, action) is some(difficulty) {
+      @candidates.push(Candidate { difficulty, set, action }, is_more_promising)
+    }
+  }
+
+  @nodes.value_at(set).status = :open
+}
+
+// Returns the difficulty of an action's hardest branch. It's none if the action isn't allowed, or
+// can't help because it may leave the same set or a hopeless state.
+fn Search.difficulty_after(self, states: [StateId], action: ActionId) -> Int? {
+  var hardest = 0
+  for branch in try @graph.split(states, action) {
+    if branch.states == states { return none }
+    hardest = max(hardest, try @graph.difficulty(branch.states))
+  }
+
+  hardest
+}
+
+fn Search.attempt(edit self, candidate: Candidate) {
+  Candidate { set, action, .. } = candidate
+  if @status(set) is not :open { return }
+  var branches = @graph.split(@nodes.key_at(set), action) else panic("a candidate is allowed")
+
+  // The hardest branch goes first, since it's the likeliest to make the others needless.
+  branches.sort_by(branch => -(@graph.difficulty(branch.states) else panic("a candidate can help")))
+  sets = branches.map(branch => (branch.seen, @intern(branch.states)))
+  @advance(Attempt { set, action, branches: sets, solved_count: 0 })
+}
+
+// Has an attempt wait on its next unsolved branch, or solves its set if there's no such branch.
+fn Search.advance(edit self, take attempt: Attempt) {
+  if @status(attempt.set) is not :open { return }
+  while attempt.branches.get(attempt.solved_count) is some((_, next)) {
+    if @status(next) is :unexplored { @explore(next) }
+    if @status(next) is not :solved(_) { return @nodes.value_at(next).waiting.push(attempt) }
+    attempt.solved_count += 1
+  }
+
+  branches = attempt.branches.map(((seen, next)) => {
+    :solved(step) = @status(next) else panic("every branch is solved")
+    (seen, step)
+  })
+
+  @solve(attempt.set, Choice { action: attempt.action, branches: branches.sorted() })
+}
+
+fn Search.solve(edit self, set: SetId, choice: Choice?) {
+  edit node = @nodes.value_at(set)
+  node.status = :solved(@steps.position_or_insert(choice, ()))
+  for attempt in replace(edit node.waiting, []) { @resumed.push_back(attempt) }
+}
+
+// Returns the steps that can be reached from one, renumbered so that it's first and every branch
+// leads forward.
+fn Search.steps_from(self, first: Size) -> List<Choice?> {
+  var is_reached = List.filled(first + 1, false), positions = Map<Size, Size>()
+  is_reached[first] = true
+  for step in reverse 0..=first {
+    if not is_reached[step] { continue }
+    positions[step] = positions.size
+    choice = @steps.key_at(step) else continue
+    for (_, next) in choice.branches { is_reached[next] = true }
+  }
+
+  positions.map((step, _) => @steps.key_at(step).map(choice => Choice {
+    action: choice.action,
+    branches: choice.branches
+      .map(((seen, next)) => (seen, positions[next]))
+      .sorted_by(((_, next)) => next),
+  }))
+}

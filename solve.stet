@@ -1,0 +1,93 @@
+// Finding a plan. The search runs on numbers and isn't trusted: its answer is put back into the
+// user's terms, and checked against the world as the user described it.
+
+part of lookfirst
+
+import ./graph { Arrow, Graph, StateId }
+import ./search { Choice }
+
+pub type Answer<State, Action: Key + Copy + Owned, Observation: Key + Copy + Owned> =
+  | plan(Plan<Action, Observation>)
+  | unresolved(List<State>)
+
+// With no starts every plan would work, and a script would be told that it was already done.
+pub type SolveError = no_starts
+
+SolveError is Shown {
+  fn text(self) -> LogLine {
+    match self {
+      :no_starts => "there are no starting states"
+    }
+  }
+}
+
+// Returns a plan that works from every one of the starts, or else states that no one plan works
+// for.
+pub fn World.solve(self, starts: [State]) -> Answer<State, Action, Observation> fails SolveError {
+  claim fails == starts.is_empty()
+  claim if succeeds and result is :plan(plan) {
+    every start in starts { @works_from(plan, 0, start) }
+  }
+
+  if starts.is_empty() { fail :no_starts }
+  var numbering = Numbering<State, Action, Observation> {}
+  ids = starts.map(start => number(edit numbering.states, start))
+  graph = numbering.graph_of(self)
+  steps = search.find_plan(graph, Set.of(ids).keys()) else return :unresolved(Set.of(starts).keys())
+  plan = numbering.plan_of(steps)
+  if @find_flaw(starts, plan) is not none { panic("the search's plan works") }
+  :plan(plan)
+}
+
+// A value's number is its position in one of these sets.
+type Numbering<State: Key + Copy + Owned, Action: Key + Copy + Owned, Observation: Key + Copy + Owned> {
+  states: Set<State> = Set(),
+  actions: Set<Action> = Set(),
+  observations: Set<Observation> = Set(),
+}
+
+fn number<T: Key + Copy + Owned>(edit known: Set<T>, value: T) -> u32 {
+  if known.position(value) is some(position) { return u32(position) }
+  known.add(value)
+  u32(known.size - 1)
+}
+
+// Numbers all that can be reached from the states that are numbered already, and returns that part
+// of the world.
+fn Numbering.graph_of(edit self, world: World<State, Action, Observation>) -> Graph {
+  var is_goal = List<Bool>(), arrows = List<List<Arrow>>()
+  while arrows.size < @states.size {
+    state = @states.key_at(arrows.size)
+    is_goal.push(world.is_goal(state))
+    var row = List<Arrow>()
+    if world.moves.get(state) is some(moves) {
+      for action, outcomes in moves {
+        for outcome in outcomes {
+          row.push(Arrow {
+            action: number(edit @actions, action),
+            seen: number(edit @observations, outcome.seen),
+            to: number(edit @states, outcome.state),
+          })
+        }
+      }
+    }
+
+    arrows.push(row)
+  }
+
+  Graph.new(is_goal, arrows)
+}
+
+fn Numbering.plan_of(self, choices: [Choice?]) -> Plan<Action, Observation> {
+  var steps = List<Step<Action, Observation>>()
+  for step in choices {
+    if step is some(choice) {
+      branches = Map.of(choice.branches, ((seen, next)) => (copy @observations.key_at(seen), next))
+      steps.push(:act(@actions.key_at(choice.action), branches))
+    } else {
+      steps.push(:done)
+    }
+  }
+
+  Plan.of(steps) else panic("the search's branches lead forward")
+}

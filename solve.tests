@@ -1,0 +1,64 @@
+// Makes a world whose goal is "ok", from lines of the form "action from to seen".
+fn world_of(lines: [Str]) -> World<Text, Text, Text> {
+  var world = World<Text, Text, Text>.new(["ok"])
+  for line in lines {
+    [action, from, to, seen] = line.words().list() else panic("a line has four words")
+    world.add(action, from, to, seen)
+  }
+
+  world
+}
+
+fn answer(lines: [Str], starts: [Text]) -> Text {
+  match world_of(lines).solve(starts) {
+    :plan(plan) => "{plan}"
+    :unresolved(states) => "unresolved: {states.join(" ")}"
+  }
+}
+
+test "a plan looks before it takes an action that only some states allow" {
+  expect answer(["look a a red", "look b b blue", "fix_a a ok -", "fix_b b ok -"], ["a", "b"])
+    == "0: look (blue -> 1, red -> 2)\n1: fix_b (- -> 3)\n2: fix_a (- -> 3)\n3: done"
+}
+
+test "a plan doesn't look if one action mends everything" {
+  expect answer(["look a a red", "look b b blue", "reset a ok -", "reset b ok -"], ["a", "b"])
+    == "0: reset (- -> 1)\n1: done"
+}
+
+test "a plan covers every outcome of an action" {
+  expect answer(["boot off ok green", "boot off hung dark", "reset hung ok -"], ["off"])
+    == "0: boot (dark -> 1, green -> 2)\n1: reset (- -> 2)\n2: done"
+}
+
+test "a plan that starts at the goal does nothing" { expect answer([], ["ok"]) == "0: done" }
+
+test "a plan may leave the goal in order to learn where it is" {
+  expect answer(["flip ok off -", "flip off off -", "boot off ok -"], ["ok", "off"])
+    == "0: flip (- -> 1)\n1: boot (- -> 2)\n2: done"
+}
+
+test "states that look alike and need different actions are unresolved" {
+  expect answer(["look a a red", "look b b red", "fix_a a ok -", "fix_b b ok -"], ["a", "b"])
+    == "unresolved: a b"
+}
+
+test "trying until it works isn't a plan" {
+  expect answer(["retry a ok yes", "retry a a no"], ["a"]) == "unresolved: a"
+}
+
+test "passing through the goal without knowing it isn't a plan" {
+  expect answer(["flip ok off -", "flip off ok -"], ["ok", "off"]) == "unresolved: ok off"
+}
+
+test "an action that may do lasting harm is avoided" {
+  expect answer(["flash a ok -", "flash a brick smoke", "drain a b -", "boot b ok -"], ["a"])
+    == "0: drain (- -> 1)\n1: boot (- -> 2)\n2: done"
+}
+
+test "a start or an outcome that's listed twice counts once" {
+  expect answer(["fix a ok -", "fix a ok -"], ["a", "a"]) == "0: fix (- -> 1)\n1: done"
+  expect answer([], ["a", "a"]) == "unresolved: a"
+}
+
+test "an empty list of starts is refused" { expect world_of([]).solve([]) fails :no_starts }
