@@ -1,0 +1,129 @@
+// Compares the package with a slow model that's written from the spec's words. The model tries
+// every set of states, and calls nothing of the package's.
+
+import lookfirst { Plan, Run, World }
+import random
+
+data Rule { action: Int, from: Int, to: Int, seen: Int }
+
+// States are numbered from 0, and a set of them is a number with one bit for each.
+data Puzzle { state_count: Int, goals: Int, rules: List<Rule> }
+
+fn members(set: Int) -> List<Int> {
+  List.filled_by(8, state => state).filter(state => has(set, state))
+}
+
+fn has(set: Int, state: Int) -> Bool { ((set >> state) & 1) == 1 }
+
+// Returns whether each set of states has a plan.
+fn solvable_sets(puzzle: Puzzle) -> List<Bool> {
+  var solvable = List.filled_by(1 << puzzle.state_count, set => (set & ~puzzle.goals) == 0)
+  loop {
+    before = copy solvable
+    for set in 0..solvable.size {
+      for action in 0..4 {
+        var allowed_in = 0, after = [0; 3]
+        for rule in puzzle.rules {
+          if rule.action == action and has(set, rule.from) {
+            allowed_in |= 1 << rule.from
+            after[rule.seen] |= 1 << rule.to
+          }
+        }
+
+        if allowed_in == set and after.all(next => solvable[next]) { solvable[set] = true }
+      }
+    }
+
+    if solvable == before { return solvable }
+  }
+}
+
+// Follows a plan through every outcome, as a script would.
+fn expect_recovery(puzzle: Puzzle, run: Run<Int, Int>, state: Int) {
+  action = run.action() else {
+    expect has(puzzle.goals, state)
+    return
+  }
+
+  outcomes = puzzle.rules.filter(rule => rule.action == action and rule.from == state)
+  expect not outcomes.is_empty()
+  for outcome in outcomes {
+    var next = copy run
+    next.observe(outcome.seen)
+    expect_recovery(puzzle, next, outcome.to)
+  }
+}
+
+fn world_of(puzzle: Puzzle) -> World<Int, Int, Int> {
+  var world = World<Int, Int, Int>.new(members(puzzle.goals))
+  for rule in puzzle.rules { world.add(rule.action, rule.from, rule.to, rule.seen) }
+  world
+}
+
+// Tries every set of starts, and returns how many of them needed a plan of several actions.
+fn expect_agreement(puzzle: Puzzle) -> Int {
+  world = world_of(puzzle)
+  solvable = solvable_sets(puzzle)
+  var long_plans = 0
+  for starts in 1..solvable.size {
+    match world.solve(members(starts)) {
+      :plan(plan) => {
+        expect solvable[starts]
+        for start in members(starts) { expect_recovery(puzzle, plan.start(), start) }
+        if plan.depth() > 2 { long_plans += 1 }
+      }
+      :unresolved(states) => {
+        stuck = states.sum(state => 1 << state)
+        expect members(stuck) == states and (stuck & ~starts) == 0
+        expect not solvable[stuck]
+      }
+    }
+  }
+
+  long_plans
+}
+
+// Most actions are allowed in most states, and some have a second outcome.
+fn random_puzzle(edit rng: random.Rng) -> Puzzle {
+  state_count = 3 + rng.below(4)
+  observation_count = 1 + rng.below(3)
+  var rules = List<Rule>()
+  for action in 0..2 + rng.below(3) {
+    for from in 0..state_count {
+      for _ in 0..[0, 1, 1, 1, 1, 2][rng.below(6)] {
+        rules.push(Rule {
+          action,
+          from,
+          to: rng.below(state_count),
+          seen: rng.below(observation_count),
+        })
+      }
+    }
+  }
+
+  Puzzle { state_count, goals: 1 | (1 << rng.below(state_count)), rules }
+}
+
+test "it agrees with the model on random worlds" {
+  set_time_limit(120s)
+  var rng = random.new(1), long_plans = 0
+  for _ in 0..1000 { long_plans += expect_agreement(random_puzzle(edit rng)) }
+
+  // Otherwise the worlds would be too easy, or too hard, to show much.
+  expect long_plans > 3000
+}
+
+type Below3 = Int where 0 <= it < 3
+type Below4 = Int where 0 <= it < 4
+type Below16 = Int where 0 <= it < 16
+
+test "it agrees with the model on generated worlds" (
+  goals: Below16,
+  rules: List<(Below3, Below4, Below4, Below3)>,
+) {
+  _ = expect_agreement(Puzzle {
+    state_count: 4,
+    goals,
+    rules: rules.map(((action, from, to, seen)) => Rule { action, from, to, seen }),
+  })
+}
