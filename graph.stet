@@ -93,10 +93,14 @@ pub fn Graph.split(self, states: [StateId], action: ActionId) -> List<Branch>? {
     .map(group => Branch { seen: group[0].0, states: group.map(((_, to)) => to) })
 }
 
-// Guesses how much work a set of states needs, so that a set looks easier if it's smaller or nearer
-// to the goals. Returns none if one of its states is sure to have no plan.
-pub fn Graph.difficulty(self, states: [StateId]) -> Int? {
+// A guess at how much work a set of states needs: how many of them aren't goals, and then the sum
+// of their distances. The count comes first because narrowing a set often means moving away from
+// the goal, as when a robot in the dark has to find a corner.
+pub type Difficulty = (Int, Int)
+
+// Returns none if one of the states is sure to have no plan.
+pub fn Graph.difficulty(self, states: [StateId]) -> Difficulty? {
   var total = 0
   for state in states { total += try @distances[state] }
-  total
+  (states.count(state => not @is_goal[state]), total)
 }

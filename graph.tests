@@ -16,7 +16,7 @@ fn sample() -> Graph {
 
 test "a state's distance is by its best action's worst outcome" {
   expect sample().distances == [some(0), some(1), some(2), none, none]
-  expect sample().difficulty([0, 1, 2]) == 3
+  expect sample().difficulty([0, 1, 2]) == (2, 3)
   expect sample().difficulty([1, 4]) is none
 }
 

@@ -4,7 +4,7 @@
 // An attempt at an action waits on one unsolved branch at a time, and only that branch is explored.
 // Since a set is only ever solved by sets that were solved before it, no plan can have a cycle.
 
-import ./graph { ActionId, Graph, ObservationId, StateId }
+import ./graph { ActionId, Difficulty, Graph, ObservationId, StateId }
 
 // A step's action, and the position of the step that follows each observation.
 pub data Choice { action: ActionId, branches: List<(ObservationId, Size)> }
@@ -17,7 +17,7 @@ type Status = unexplored | open | solved(Size)
 type Node { status: Status = :unexplored, waiting: List<Attempt> = [] }
 
 // An action that a set allows, and that hasn't been tried there yet.
-type Candidate { difficulty: Int, set: SetId, action: ActionId }
+type Candidate { difficulty: Difficulty, set: SetId, action: ActionId }
 
 // An action that's being tried. Its first `solved_count` branches are known to be solved.
 type Attempt {
@@ -82,11 +82,12 @@ fn Search.explore(edit self, set: SetId) {
 
 // Returns the difficulty of an action's hardest branch. It's none if the action isn't allowed, or
 // can't help because it may leave the same set or a hopeless state.
-fn Search.difficulty_after(self, states: [StateId], action: ActionId) -> Int? {
-  var hardest = 0
+fn Search.difficulty_after(self, states: [StateId], action: ActionId) -> Difficulty? {
+  var hardest = (0, 0)
   for branch in try @graph.split(states, action) {
     if branch.states == states { return none }
-    hardest = max(hardest, try @graph.difficulty(branch.states))
+    difficulty = try @graph.difficulty(branch.states)
+    if difficulty > hardest { hardest = difficulty }
   }
 
   hardest
@@ -98,7 +99,8 @@ fn Search.attempt(edit self, candidate: Candidate) {
   var branches = @graph.split(@nodes.key_at(set), action) else panic("a candidate is allowed")
 
   // The hardest branch goes first, since it's the likeliest to make the others needless.
-  branches.sort_by(branch => -(@graph.difficulty(branch.states) else panic("a candidate can help")))
+  branches.sort_by(branch => @graph.difficulty(branch.states) else panic("a candidate can help"))
+  branches.reverse()
   sets = branches.map(branch => (branch.seen, @intern(branch.states)))
   @advance(Attempt { set, action, branches: sets, solved_count: 0 })
 }

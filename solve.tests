@@ -18,7 +18,7 @@ fn answer(lines: [Str], starts: [Text]) -> Text {
 
 test "a plan looks before it takes an action that only some states allow" {
   expect answer(["look a a red", "look b b blue", "fix_a a ok -", "fix_b b ok -"], ["a", "b"])
-    == "0: look (blue -> 1, red -> 2)\n1: fix_b (- -> 3)\n2: fix_a (- -> 3)\n3: done"
+    == "0: look (red -> 1, blue -> 2)\n1: fix_a (- -> 3)\n2: fix_b (- -> 3)\n3: done"
 }
 
 test "a plan doesn't look if one action mends everything" {

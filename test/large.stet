@@ -1,0 +1,126 @@
+// Solves worlds of several kinds at a large size, and prints how long each took.
+
+import lookfirst { Answer, World }
+import random
+
+type Numbered = World<Int, Int, Int>
+type Puzzle { world: Numbered, starts: List<Int> }
+
+const solved = -1
+
+fn numbers(count: Size) -> List<Int> { List.filled_by(count, n => n) }
+
+// One of `count` changes is at fault. A test says whether it's before some point, and only the
+// faulty change may be reverted.
+fn bisection(count: Size) -> Puzzle {
+  var world = Numbered.new([solved])
+  for fault in 0..count {
+    world.add(-1 - fault, fault, solved, 0)
+    for point in 1..count { world.add(point, fault, fault, Int(fault < point)) }
+  }
+
+  Puzzle { world, starts: numbers(count) }
+}
+
+// Any of `count` parts may be broken, and only a broken one may be replaced. Each can be probed.
+fn parts(count: Size) -> Puzzle {
+  var world = Numbered.new([0])
+  for broken in 0..1 << count {
+    for part in 0..count {
+      is_broken = (broken >> part) & 1
+      world.add(part, broken, broken, is_broken)
+      if is_broken == 1 { world.add(count + part, broken, broken - (1 << part), 0) }
+    }
+  }
+
+  Puzzle { world, starts: numbers(1 << count) }
+}
+
+// A robot that sees nothing has to get to the middle of a square room, and is stopped by its walls.
+fn dark_room(width: Size) -> Puzzle {
+  var world = Numbered.new([width / 2 * width + width / 2])
+  for cell in 0..width * width {
+    for action, (right, down) in [(1, 0), (-1, 0), (0, 1), (0, -1)] {
+      x = (cell % width + right).clamp(0, width - 1)
+      y = (cell / width + down).clamp(0, width - 1)
+      world.add(action, cell, y * width + x, 0)
+    }
+  }
+
+  Puzzle { world, starts: numbers(width * width) }
+}
+
+// A robot is lost among random pillars. It only feels whether a move was blocked.
+fn pillars(width: Size) -> Puzzle {
+  var rng = random.new(7), world = Numbered.new([0]), free = Set.of([0])
+  for cell in 1..width * width {
+    if cell % 2 == 0 or cell / width % 2 == 0 or rng.below(2) == 0 { free.add(cell) }
+  }
+
+  for cell in free {
+    for action, (right, down) in [(1, 0), (-1, 0), (0, 1), (0, -1)] {
+      (x, y) = (cell % width + right, cell / width + down)
+      can_move = 0 <= x < width and free.has(y * width + x)
+      world.add(action, cell, if can_move { y * width + x } else { cell }, Int(can_move))
+    }
+  }
+
+  Puzzle { world, starts: free.keys() }
+}
+
+// Sorts `count` unseen bits by comparing and swapping pairs of them.
+fn sorting_network(count: Size) -> Puzzle {
+  var world = Numbered.new(List.filled_by(count + 1, ones => (1 << ones) - 1))
+  for bits in 0..1 << count {
+    for high in 0..count {
+      for low in 0..high {
+        is_swapped = ((bits >> high) & 1) > ((bits >> low) & 1)
+        after = if is_swapped { bits - (1 << high) + (1 << low) } else { bits }
+        world.add(high * count + low, bits, after, 0)
+      }
+    }
+  }
+
+  Puzzle { world, starts: numbers(1 << count) }
+}
+
+// Each state leads only to the next, so the plan is as long as the world is large.
+fn corridor(length: Size) -> Puzzle {
+  var world = Numbered.new([length])
+  for at in 0..length { world.add(0, at, at + 1, 0) }
+  Puzzle { world, starts: [0] }
+}
+
+// One action reads a code that names the fault, and each fault has an action of its own.
+fn fault_codes(count: Size) -> Puzzle {
+  var world = Numbered.new([solved])
+  for fault in 0..count {
+    world.add(-1, fault, fault, fault)
+    world.add(fault, fault, solved, 0)
+  }
+
+  Puzzle { world, starts: numbers(count) }
+}
+
+fn timed_answer(name: Str, puzzle: Puzzle) -> Answer<Int, Int, Int> {
+  began = Clock.monotonic()
+  answer = puzzle.world.solve(puzzle.starts)
+  Console.print("{name}: {(Clock.monotonic() - began).ms()} ms")
+  answer
+}
+
+fn expect_plan(name: Str, puzzle: Puzzle, max_depth: Int) {
+  :plan(plan) = timed_answer(name, puzzle) else panic("there should be a plan")
+  if plan.depth() > max_depth { panic("the plan's depth is {plan.depth()}") }
+}
+
+fn main() {
+  // A change to the search's guesses shouldn't make these plans any longer.
+  expect_plan("bisection", bisection(1000), 11)
+  expect_plan("parts", parts(16), 32)
+  expect_plan("dark room", dark_room(100), 296)
+  expect_plan("corridor", corridor(200_000), 200_000)
+  expect_plan("fault codes", fault_codes(200_000), 2)
+  expect_plan("sorting network", sorting_network(12), 45)
+  expect_plan("pillars", pillars(60), 130)
+}
