@@ -3,7 +3,11 @@
 // A set is solved if its states are all goals, or if some action has branches that are all solved.
 // An attempt at an action waits on one unsolved branch at a time, and only that branch is explored.
 // Since a set is only ever solved by sets that were solved before it, no plan can have a cycle.
+//
+// Now and then the search looks for sets that have nothing left to try. Those are dead ends, and so
+// is every set that contains one. Without that, a "no" would need a visit to every reachable set.
 
+import ./dead_ends { DeadEnds }
 import ./graph { ActionId, Difficulty, Graph, ObservationId, StateId }
 
 // A step's action, and the position of the step that follows each observation.
@@ -11,8 +15,8 @@ pub data Choice { action: ActionId, branches: List<(ObservationId, Size)> }
 
 type SetId = Size
 
-// A set's `step` is a position in `Search.steps`.
-type Status = unexplored | open | solved(Size)
+// A solved set has the position of its step in `Search.steps`.
+type Status = unexplored | open | solved(Size) | hopeless
 
 type Node { status: Status = :unexplored, waiting: List<Attempt> = [] }
 
@@ -29,6 +33,7 @@ type Attempt {
 
 type Search {
   graph: read Graph,
+  dead_ends: DeadEnds,
   nodes: Map<List<StateId>, Node> = Map(),  // A SetId is a position in this.
   candidates: Heap<Candidate> = Heap(),
   resumed: Deque<Attempt> = Deque(),  // The branch that each was waiting on has been solved.
@@ -43,17 +48,30 @@ type Search {
 pub fn find_plan(graph: Graph, states: [StateId]) -> List<Choice?>? {
   require not states.is_empty()
 
-  var search = Search { graph }
+  var search = Search { graph, dead_ends: DeadEnds.new() }
+  for state, distance in graph.distances {
+    if distance is none { search.dead_ends.add([u32(state)]) }
+  }
+
   root = search.intern(states)
   search.explore(root)
-  loop {
-    if search.status(root) is :solved(step) { return search.steps_from(step) }
+  var tries_until_sweep = 0
+  while search.status(root) is :open {
     if search.resumed.pop_front() is some(attempt) {
       search.advance(attempt)
+    } else if tries_until_sweep > 0
+        and search.candidates.pop(is_more_promising) is some(candidate) {
+      search.attempt(candidate)
+      tries_until_sweep -= 1
     } else {
-      search.attempt(try search.candidates.pop(is_more_promising))
+      // A sweep visits every set, so spacing them like this keeps their cost in proportion.
+      search.sweep()
+      tries_until_sweep = search.nodes.size
     }
   }
+
+  :solved(step) = search.status(root) else return none
+  search.steps_from(step)
 }
 
 // Older sets win ties, so that where nothing looks better the search is breadth first.
@@ -67,10 +85,11 @@ fn Search.intern(edit self, states: [StateId]) -> SetId {
 
 fn Search.status(self, set: SetId) -> Status { @nodes.value_at(set).status }
 
-// Solves a new set if it's at the goal, and otherwise lists the actions that are worth trying.
+// Settles a new set if that takes no action, and otherwise lists the actions that are worth trying.
 fn Search.explore(edit self, set: SetId) {
   states = @nodes.key_at(set)
   if @graph.are_goals(states) { return @solve(set, none) }
+  if @dead_ends.within(states) is not none { return @abandon(set) }
   for action in @graph.actions(states[0]) {
     if @difficulty_after(states, action) is some(difficulty) {
       @candidates.push(Candidate { difficulty, set, action }, is_more_promising)
@@ -126,6 +145,40 @@ fn Search.solve(edit self, set: SetId, choice: Choice?) {
   edit node = @nodes.value_at(set)
   node.status = :solved(@steps.position_or_insert(choice, ()))
   for attempt in replace(edit node.waiting, []) { @resumed.push_back(attempt) }
+}
+
+fn Search.abandon(edit self, set: SetId) { @nodes.value_at(set).status = :hopeless }
+
+// Records the dead ends that have come to light, and abandons every set that contains one.
+fn Search.sweep(edit self) {
+  require @resumed.is_empty()
+
+  var open = List.filled_by(@nodes.size, set => set).filter(set => @status(set) is :open)
+
+  // Smaller sets go first, so that no dead end is recorded if it contains another.
+  open.sort_by_int(set => @nodes.key_at(set).size)
+  has_hope = @sets_with_hope()
+  for set in open {
+    if @dead_ends.within(@nodes.key_at(set)) is not none {
+      @abandon(set)
+    } else if not has_hope[set] {
+      @dead_ends.add(@nodes.key_at(set))
+      @abandon(set)
+    }
+  }
+}
+
+// An open set may yet be solved if it has an action left to try, or waits on a set that may be.
+fn Search.sets_with_hope(self) -> List<Bool> {
+  var has_hope = List.filled(@nodes.size, false)
+  var stack = @candidates.unordered().map(candidate => candidate.set)
+  while stack.pop() is some(set) {
+    if has_hope[set] or @status(set) is not :open { continue }
+    has_hope[set] = true
+    for attempt in @nodes.value_at(set).waiting { stack.push(attempt.set) }
+  }
+
+  has_hope
 }
 
 // Returns the steps that can be reached from one, renumbered so that it's first and every branch

@@ -11,24 +11,27 @@ const solved = -1
 fn numbers(count: Size) -> List<Int> { List.filled_by(count, n => n) }
 
 // One of `count` changes is at fault. A test says whether it's before some point, and only the
-// faulty change may be reverted.
-fn bisection(count: Size) -> Puzzle {
+// faulty change may be reverted. No test can be made at `blind_spot`.
+fn bisection(count: Size, blind_spot: Int? = none) -> Puzzle {
   var world = Numbered.new([solved])
   for fault in 0..count {
     world.add(-1 - fault, fault, solved, 0)
-    for point in 1..count { world.add(point, fault, fault, Int(fault < point)) }
+    for point in 1..count {
+      if blind_spot != point { world.add(point, fault, fault, Int(fault < point)) }
+    }
   }
 
   Puzzle { world, starts: numbers(count) }
 }
 
-// Any of `count` parts may be broken, and only a broken one may be replaced. Each can be probed.
-fn parts(count: Size) -> Puzzle {
+// Any of `count` parts may be broken, and only a broken one may be replaced. All but the first
+// `hidden` can be probed.
+fn parts(count: Size, hidden: Size = 0) -> Puzzle {
   var world = Numbered.new([0])
   for broken in 0..1 << count {
     for part in 0..count {
       is_broken = (broken >> part) & 1
-      world.add(part, broken, broken, is_broken)
+      if part >= hidden { world.add(part, broken, broken, is_broken) }
       if is_broken == 1 { world.add(count + part, broken, broken - (1 << part), 0) }
     }
   }
@@ -48,6 +51,18 @@ fn dark_room(width: Size) -> Puzzle {
   }
 
   Puzzle { world, starts: numbers(width * width) }
+}
+
+// The same room, but its edges wrap around, so nothing ever brings two states together.
+fn endless_room(width: Size) -> Puzzle {
+  var world = Numbered.new([0])
+  for cell in 0..width * width {
+    (x, y) = (cell % width, cell / width)
+    world.add(0, cell, y * width + (x + 1) % width, 0)
+    world.add(1, cell, (y + 1) % width * width + x, 0)
+  }
+
+  Puzzle { world, starts: numbers(width * width / 2 + 1) }
 }
 
 // A robot is lost among random pillars. It only feels whether a move was blocked.
@@ -114,6 +129,10 @@ fn expect_plan(name: Str, puzzle: Puzzle, max_depth: Int) {
   if plan.depth() > max_depth { panic("the plan's depth is {plan.depth()}") }
 }
 
+fn expect_unresolved(name: Str, puzzle: Puzzle) {
+  if timed_answer(name, puzzle) is :plan(_) { panic("there should be no plan") }
+}
+
 fn main() {
   // A change to the search's guesses shouldn't make these plans any longer.
   expect_plan("bisection", bisection(1000), 11)
@@ -123,4 +142,8 @@ fn main() {
   expect_plan("fault codes", fault_codes(200_000), 2)
   expect_plan("sorting network", sorting_network(12), 45)
   expect_plan("pillars", pillars(60), 130)
+
+  expect_unresolved("blind spot", bisection(1000, blind_spot: 700))
+  expect_unresolved("hidden part", parts(16, hidden: 1))
+  expect_unresolved("endless room", endless_room(40))
 }

@@ -1,0 +1,49 @@
+// Sets of states that are known to have no plan. A plan for a set works for any part of it, so a
+// set that contains one of these has no plan either.
+
+import ./graph { StateId }
+
+// A tree in which each path from the root spells a dead end, or the start of one, in order.
+pub type DeadEnds { nodes: List<Node> = [Node {}] }
+
+type Node { children: Map<StateId, Size> = Map(), dead_end: List<StateId>? = none }
+
+pub fn DeadEnds.new() -> DeadEnds { DeadEnds {} }
+
+// The states have to be in order, here and below.
+pub fn DeadEnds.add(edit self, states: [StateId]) {
+  var at = 0
+  for state in states {
+    unused = @nodes.size
+    at = @nodes[at].children.get_or_insert(state, unused)
+    if at == unused { @nodes.push(Node {}) }
+  }
+
+  @nodes[at].dead_end = copy states
+}
+
+// Returns a dead end whose states are all among these.
+pub fn DeadEnds.within(self, states: [StateId]) -> [StateId]? {
+  from self
+
+  // Each entry is a node whose path is among the states, and the states that come after that path.
+  var stack: List<(Size, [StateId])> = [(0, states)]
+  while stack.pop() is some((at, rest)) {
+    node = @nodes[at]
+    if node.dead_end is some(dead_end) { return dead_end }
+
+    // Either side may be far larger than the other, so go through the smaller.
+    if node.children.size < rest.size {
+      for state, child in node.children {
+        position = rest.partition_point(other => other < state)
+        if rest.get(position) == state { stack.push((child, rest[position + 1..])) }
+      }
+    } else {
+      for position, state in rest {
+        if node.children.get(state) is some(child) { stack.push((child, rest[position + 1..])) }
+      }
+    }
+  }
+
+  none
+}
