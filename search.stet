@@ -31,7 +31,7 @@ type Attempt {
   solved_count: Size,
 }
 
-type Search {
+pub type Search {
   graph: read Graph,
   dead_ends: DeadEnds,
   nodes: Map<List<StateId>, Node> = Map(),  // A SetId is a position in this.
@@ -43,35 +43,71 @@ type Search {
   steps: Map<Choice?, ()> = Map(),
 }
 
-// Returns a plan's steps, in which none means "done", or else none if the states have no plan.
-// They have to be in order, without repeats.
-pub fn find_plan(graph: Graph, states: [StateId]) -> List<Choice?>? {
-  require not states.is_empty()
-
-  var search = Search { graph, dead_ends: DeadEnds.new() }
+pub fn Search.new(graph: Graph) -> Search {
+  var dead_ends = DeadEnds.new()
   for state, distance in graph.distances {
-    if distance is none { search.dead_ends.add([u32(state)]) }
+    if distance is none { dead_ends.add([u32(state)]) }
   }
 
-  root = search.intern(states)
-  search.explore(root)
+  Search { graph, dead_ends }
+}
+
+// Returns a plan's steps, in which none means "done", or else none if the states have no plan. They
+// have to be in order, without repeats.
+pub fn Search.find_plan(edit self, states: [StateId]) -> List<Choice?>? {
+  require not states.is_empty()
+
+  // Only dead ends carry over. An earlier search's candidates would lead this one astray.
+  @nodes.clear()
+  @candidates.clear()
+  @resumed.clear()
+  @steps.clear()
+
+  root = @intern(states)
+  @explore(root)
   var tries_until_sweep = 0
-  while search.status(root) is :open {
-    if search.resumed.pop_front() is some(attempt) {
-      search.advance(attempt)
-    } else if tries_until_sweep > 0
-        and search.candidates.pop(is_more_promising) is some(candidate) {
-      search.attempt(candidate)
+  while @status(root) is :open {
+    if @resumed.pop_front() is some(attempt) {
+      @advance(attempt)
+    } else if tries_until_sweep > 0 and @candidates.pop(is_more_promising) is some(candidate) {
+      @attempt(candidate)
       tries_until_sweep -= 1
     } else {
       // A sweep visits every set, so spacing them like this keeps their cost in proportion.
-      search.sweep()
-      tries_until_sweep = search.nodes.size
+      @sweep()
+      tries_until_sweep = @nodes.size
     }
   }
 
-  :solved(step) = search.status(root) else return none
-  search.steps_from(step)
+  :solved(step) = @status(root) else return none
+  @steps_from(step)
+}
+
+// Takes states for which `find_plan` found none, and returns a part of them that still has no plan,
+// but would have one without any one of its members.
+pub fn Search.narrow(edit self, states: [StateId]) -> List<StateId> {
+  var kept = @dead_end_within(states)
+
+  // Try leaving out halves, then quarters, and at last single states.
+  var chunk = kept.size
+  while chunk > 1 {
+    chunk = chunk.ceil_div(2)
+    var at = 0
+    while at < kept.size {
+      rest = kept[..at] + kept[min(at + chunk, kept.size)..]
+      if rest.is_empty() or @find_plan(rest) is not none {
+        at += chunk
+      } else {
+        kept = @dead_end_within(rest)
+      }
+    }
+  }
+
+  kept
+}
+
+fn Search.dead_end_within(self, states: [StateId]) -> List<StateId> {
+  copy (@dead_ends.within(states) else panic("a set with no plan contains a dead end"))
 }
 
 // Older sets win ties, so that where nothing looks better the search is breadth first.

@@ -4,7 +4,7 @@
 part of lookfirst
 
 import ./graph { Arrow, Graph, StateId }
-import ./search { Choice }
+import ./search { Choice, Search }
 
 pub type Answer<State, Action: Key + Copy + Owned, Observation: Key + Copy + Owned> =
   | plan(Plan<Action, Observation>)
@@ -21,8 +21,9 @@ SolveError is Shown {
   }
 }
 
-// Returns a plan that works from every one of the starts, or else states that no one plan works
-// for.
+// Returns a plan that works from every one of the starts. If there's none, it returns some starts
+// that no one plan works for, in the order given, and without any one of them the rest would have a
+// plan.
 pub fn World.solve(self, starts: [State]) -> Answer<State, Action, Observation> fails SolveError {
   claim fails == starts.is_empty()
   claim if succeeds and result is :plan(plan) {
@@ -30,10 +31,13 @@ pub fn World.solve(self, starts: [State]) -> Answer<State, Action, Observation> 
   }
 
   if starts.is_empty() { fail :no_starts }
-  var numbering = Numbering<State, Action, Observation> {}
-  ids = starts.map(start => number(edit numbering.states, start))
+  var numbering = Numbering<State, Action, Observation> { states: Set.of(starts) }
+  ids = List.filled_by(numbering.states.size, id => u32(id))
   graph = numbering.graph_of(self)
-  steps = search.find_plan(graph, Set.of(ids).keys()) else return :unresolved(Set.of(starts).keys())
+  var search = Search.new(graph)
+  steps = search.find_plan(ids)
+    else return :unresolved(search.narrow(ids).map(id => copy numbering.states.key_at(id)))
+
   plan = numbering.plan_of(steps)
   if @find_flaw(starts, plan) is not none { panic("the search's plan works") }
   :plan(plan)
@@ -41,7 +45,7 @@ pub fn World.solve(self, starts: [State]) -> Answer<State, Action, Observation> 
 
 // A value's number is its position in one of these sets.
 type Numbering<State: Key + Copy + Owned, Action: Key + Copy + Owned, Observation: Key + Copy + Owned> {
-  states: Set<State> = Set(),
+  states: Set<State>,
   actions: Set<Action> = Set(),
   observations: Set<Observation> = Set(),
 }

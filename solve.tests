@@ -43,6 +43,19 @@ test "states that look alike and need different actions are unresolved" {
     == "unresolved: a b"
 }
 
+test "only the starts that are to blame are reported" {
+  lines = [
+    "look a a red", "look b b blue", "look c c red", "fix_a a ok -", "fix_b b ok -", "fix_c c ok -",
+  ]
+  expect answer(lines, ["c", "b", "a"]) == "unresolved: c a"
+  expect answer(lines, ["a", "brick", "b"]) == "unresolved: brick"
+}
+
+test "three states may be unresolved though any two have a plan" {
+  lines = ["x a ok -", "x b ok -", "y b ok -", "y c ok -", "z c ok -", "z a ok -"]
+  expect answer(lines, ["a", "b", "c"]) == "unresolved: a b c"
+}
+
 test "trying until it works isn't a plan" {
   expect answer(["retry a ok yes", "retry a a no"], ["a"]) == "unresolved: a"
 }

@@ -129,8 +129,9 @@ fn expect_plan(name: Str, puzzle: Puzzle, max_depth: Int) {
   if plan.depth() > max_depth { panic("the plan's depth is {plan.depth()}") }
 }
 
-fn expect_unresolved(name: Str, puzzle: Puzzle) {
-  if timed_answer(name, puzzle) is :plan(_) { panic("there should be no plan") }
+fn expect_unresolved(name: Str, puzzle: Puzzle, count: Int) {
+  :unresolved(states) = timed_answer(name, puzzle) else panic("there should be no plan")
+  if states.size != count { panic("{states.size} states are unresolved") }
 }
 
 fn main() {
@@ -143,7 +144,7 @@ fn main() {
   expect_plan("sorting network", sorting_network(12), 45)
   expect_plan("pillars", pillars(60), 130)
 
-  expect_unresolved("blind spot", bisection(1000, blind_spot: 700))
-  expect_unresolved("hidden part", parts(16, hidden: 1))
-  expect_unresolved("endless room", endless_room(40))
+  expect_unresolved("blind spot", bisection(1000, blind_spot: 700), 2)
+  expect_unresolved("hidden part", parts(16, hidden: 1), 2)
+  expect_unresolved("endless room", endless_room(40), 2)
 }

@@ -76,6 +76,7 @@ fn expect_agreement(puzzle: Puzzle) -> Int {
         stuck = states.sum(state => 1 << state)
         expect members(stuck) == states and (stuck & ~starts) == 0
         expect not solvable[stuck]
+        for state in states { expect solvable[stuck - (1 << state)] }
       }
     }
   }
