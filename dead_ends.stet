@@ -1,7 +1,7 @@
 // Sets of states that are known to have no plan. A plan for a set works for any part of it, so a
 // set that contains one of these has no plan either.
 
-import ./graph { StateId }
+import ./graph { ActionId, Branch, Graph, ObservationId, StateId }
 
 // A tree in which each path from the root spells a dead end, or the start of one, in order.
 pub type DeadEnds { nodes: List<Node> = [Node {}] }
@@ -43,6 +43,39 @@ pub fn DeadEnds.within(self, states: [StateId]) -> [StateId]? {
         if node.children.get(state) is some(child) { stack.push((child, rest[position + 1..])) }
       }
     }
+  }
+
+  none
+}
+
+// A dead end and, for each action that it allows, an observation that leads to another.
+pub data Explained { states: List<StateId>, setbacks: List<(ActionId, ObservationId, Size)> }
+
+// Says why a recorded dead end is one. It comes first in the result, and the rest are those that
+// its setbacks refer to by position, directly or not.
+pub fn DeadEnds.explain(self, graph: Graph, dead_end: [StateId]) -> List<Explained> {
+  var found = Map<List<StateId>, ()>(), explained = List<Explained>()
+  found[dead_end] = ()
+  while explained.size < found.size {
+    states = copy found.key_at(explained.size)
+    var setbacks = List<(ActionId, ObservationId, Size)>()
+    for action in graph.actions(states[0]) {
+      branches = graph.split(states, action) else continue
+      (seen, next) = @first_within(branches) else panic("each action has a branch with no plan")
+      setbacks.push((action, seen, found.position_or_insert(next, ())))
+    }
+
+    explained.push(Explained { states, setbacks })
+  }
+
+  explained
+}
+
+fn DeadEnds.first_within(self, branches: [Branch]) -> (ObservationId, [StateId])? {
+  from self
+
+  for branch in branches {
+    if @within(branch.states) is some(dead_end) { return (branch.seen, dead_end) }
   }
 
   none

@@ -2,4 +2,4 @@
 
 pub module
 
-part world, plan, check, solve
+part world, plan, check, trap, solve

@@ -33,7 +33,7 @@ type Attempt {
 
 pub type Search {
   graph: read Graph,
-  dead_ends: DeadEnds,
+  pub readonly dead_ends: DeadEnds,
   nodes: Map<List<StateId>, Node> = Map(),  // A SetId is a position in this.
   candidates: Heap<Candidate> = Heap(),
   resumed: Deque<Attempt> = Deque(),  // The branch that each was waiting on has been solved.

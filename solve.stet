@@ -3,6 +3,7 @@
 
 part of lookfirst
 
+import ./dead_ends { Explained }
 import ./graph { Arrow, Graph, StateId }
 import ./search { Choice, Search }
 
@@ -30,17 +31,25 @@ pub fn World.solve(self, starts: [State]) -> Answer<State, Action, Observation> 
     every start in starts { @works_from(plan, 0, start) }
   }
 
+  claim if succeeds and result is :unresolved(states) {
+    @has_no_plan(states) and @has_no_plan(starts) and every state in states { starts.has(state) }
+  }
+
   if starts.is_empty() { fail :no_starts }
   var numbering = Numbering<State, Action, Observation> { states: Set.of(starts) }
   ids = List.filled_by(numbering.states.size, id => u32(id))
   graph = numbering.graph_of(self)
   var search = Search.new(graph)
-  steps = search.find_plan(ids)
-    else return :unresolved(search.narrow(ids).map(id => copy numbering.states.key_at(id)))
+  if search.find_plan(ids) is some(steps) {
+    plan = numbering.plan_of(steps)
+    if @find_flaw(starts, plan) is not none { panic("the search's plan works") }
+    return :plan(plan)
+  }
 
-  plan = numbering.plan_of(steps)
-  if @find_flaw(starts, plan) is not none { panic("the search's plan works") }
-  :plan(plan)
+  to_blame = search.narrow(ids)
+  trap = numbering.trap_of(search.dead_ends.explain(graph, to_blame))
+  if not @traps_starts(trap, starts) { panic("the search's dead ends have no way out") }
+  :unresolved(trap[0].states)
 }
 
 // A value's number is its position in one of these sets.
@@ -94,4 +103,13 @@ fn Numbering.plan_of(self, choices: [Choice?]) -> Plan<Action, Observation> {
   }
 
   Plan.of(steps) else panic("the search's branches lead forward")
+}
+
+fn Numbering.trap_of(self, dead_ends: [Explained]) -> List<DeadEnd<State, Action, Observation>> {
+  dead_ends.map(dead_end => DeadEnd {
+    states: dead_end.states.map(state => copy @states.key_at(state)),
+    setbacks: Map.of(dead_end.setbacks, ((action, seen, next)) => {
+      (copy @actions.key_at(action), Setback { seen: copy @observations.key_at(seen), next })
+    }),
+  })
 }
