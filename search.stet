@@ -124,7 +124,7 @@ fn Search.status(self, set: SetId) -> Status { @nodes.value_at(set).status }
 // Settles a new set if that takes no action, and otherwise lists the actions that are worth trying.
 fn Search.explore(edit self, set: SetId) {
   states = @nodes.key_at(set)
-  if @graph.are_goals(states) { return @solve(set, none) }
+  if @graph.are_goals(states) { return @solve(set, @add_step(none)) }
   if @dead_ends.within(states) is not none { return @abandon(set) }
   for action in @graph.actions(states[0]) {
     if @difficulty_after(states, action) is some(difficulty) {
@@ -174,12 +174,27 @@ fn Search.advance(edit self, take attempt: Attempt) {
     (seen, step)
   })
 
-  @solve(attempt.set, Choice { action: attempt.action, branches: branches.sorted() })
+  (_, first_step) = branches[0]
+  if branches.all(((_, step)) => step == first_step) and @keeps_every_state(attempt) {
+    // What follows works for this set as it is, so the action would be for nothing.
+    @solve(attempt.set, first_step)
+  } else {
+    @solve(attempt.set, @add_step(Choice { action: attempt.action, branches: branches.sorted() }))
+  }
 }
 
-fn Search.solve(edit self, set: SetId, choice: Choice?) {
+// Whether each state that's possible before an attempt's action is in one of its branches.
+fn Search.keeps_every_state(self, attempt: Attempt) -> Bool {
+  var after = Set<StateId>()
+  for (_, next) in attempt.branches { after.extend(@nodes.key_at(next)) }
+  @nodes.key_at(attempt.set).all(state => after.has(state))
+}
+
+fn Search.add_step(edit self, choice: Choice?) -> Size { @steps.position_or_insert(choice, ()) }
+
+fn Search.solve(edit self, set: SetId, step: Size) {
   edit node = @nodes.value_at(set)
-  node.status = :solved(@steps.position_or_insert(choice, ()))
+  node.status = :solved(step)
   for attempt in replace(edit node.waiting, []) { @resumed.push_back(attempt) }
 }
 

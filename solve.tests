@@ -26,6 +26,13 @@ test "a plan doesn't look if one action mends everything" {
     == "0: reset (- -> 1)\n1: done"
 }
 
+test "a plan doesn't look if it would do the same whatever it saw" {
+  lines = [
+    "look a a red", "look b b blue", "stop a c -", "stop b d -", "boot c ok -", "boot d ok -",
+  ]
+  expect answer(lines, ["a", "b"]) == "0: stop (- -> 1)\n1: boot (- -> 2)\n2: done"
+}
+
 test "a plan covers every outcome of an action" {
   expect answer(["boot off ok green", "boot off hung dark", "reset hung ok -"], ["off"])
     == "0: boot (dark -> 1, green -> 2)\n1: reset (- -> 2)\n2: done"
