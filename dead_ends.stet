@@ -6,17 +6,23 @@ import ./graph { ActionId, Branch, Graph, ObservationId, StateId }
 // A tree in which each path from the root spells a dead end, or the start of one, in order.
 pub type DeadEnds { nodes: List<Node> = [Node {}] }
 
-type Node { children: Map<StateId, Size> = Map(), dead_end: List<StateId>? = none }
+type Node {
+  children: Map<StateId, Size> = Map(),
+  dead_end: List<StateId>? = none,
+  fewest_more: Size = 0,  // Every dead end from here on has at least this many more states.
+}
 
 pub fn DeadEnds.new() -> DeadEnds { DeadEnds {} }
 
 // The states have to be in order, here and below.
 pub fn DeadEnds.add(edit self, states: [StateId]) {
   var at = 0
-  for state in states {
+  for depth, state in states {
+    more = states.size - depth - 1
     unused = @nodes.size
     at = @nodes[at].children.get_or_insert(state, unused)
-    if at == unused { @nodes.push(Node {}) }
+    if at == unused { @nodes.push(Node { fewest_more: more }) }
+    @nodes[at].fewest_more = min(@nodes[at].fewest_more, more)
   }
 
   @nodes[at].dead_end = copy states
@@ -31,6 +37,7 @@ pub fn DeadEnds.within(self, states: [StateId]) -> [StateId]? {
   while stack.pop() is some((at, rest)) {
     node = @nodes[at]
     if node.dead_end is some(dead_end) { return dead_end }
+    if rest.size < node.fewest_more { continue }
 
     // Either side may be far larger than the other, so go through the smaller.
     if node.children.size < rest.size {
