@@ -34,6 +34,7 @@ type Attempt {
 pub type Search {
   graph: read Graph,
   pub readonly dead_ends: DeadEnds,
+  sets_left: Size?,  // How many more sets it may meet, over all of its calls. None is no limit.
   nodes: Map<List<StateId>, Node> = Map(),  // A SetId is a position in this.
   candidates: Heap<Candidate> = Heap(),
   resumed: Deque<Attempt> = Deque(),  // The branch that each was waiting on has been solved.
@@ -43,18 +44,20 @@ pub type Search {
   steps: Map<Choice?, ()> = Map(),
 }
 
-pub fn Search.new(graph: Graph) -> Search {
+pub data OutOfSets {}
+
+pub fn Search.new(graph: Graph, max_sets: Size?) -> Search {
   var dead_ends = DeadEnds.new()
   for state, distance in graph.distances {
     if distance is none { dead_ends.add([u32(state)]) }
   }
 
-  Search { graph, dead_ends }
+  Search { graph, dead_ends, sets_left: max_sets }
 }
 
 // Returns a plan's steps, in which none means "done", or else none if the states have no plan. They
 // have to be in order, without repeats.
-pub fn Search.find_plan(edit self, states: [StateId]) -> List<Choice?>? {
+pub fn Search.find_plan(edit self, states: [StateId]) -> List<Choice?>? fails OutOfSets {
   require not states.is_empty()
 
   // Only dead ends carry over. An earlier search's candidates would lead this one astray.
@@ -84,7 +87,8 @@ pub fn Search.find_plan(edit self, states: [StateId]) -> List<Choice?>? {
 }
 
 // Takes states for which `find_plan` found none, and returns a part of them that still has no plan,
-// but would have one without any one of its members.
+// but would have one without any one of its members. If it runs out of sets, it returns the
+// smallest part that it has found to have no plan.
 pub fn Search.narrow(edit self, states: [StateId]) -> List<StateId> {
   var kept = @dead_end_within(states)
 
@@ -95,11 +99,9 @@ pub fn Search.narrow(edit self, states: [StateId]) -> List<StateId> {
     var at = 0
     while at < kept.size {
       rest = kept[..at] + kept[min(at + chunk, kept.size)..]
-      if rest.is_empty() or @find_plan(rest) is not none {
-        at += chunk
-      } else {
-        kept = @dead_end_within(rest)
-      }
+      has_plan =
+        rest.is_empty() or (@find_plan(rest) catch OutOfSets(_) { return kept }) is not none
+      if has_plan { at += chunk } else { kept = @dead_end_within(rest) }
     }
   }
 
@@ -116,6 +118,8 @@ fn is_more_promising(a: Candidate, b: Candidate) -> Bool {
 }
 
 fn Search.intern(edit self, states: [StateId]) -> SetId {
+  if @nodes.position(states) is some(set) { return set }
+  if @sets_left is some(left) { @sets_left = Size.of(left - 1) else fail OutOfSets {} }
   @nodes.position_or_insert(states, Node {})
 }
 

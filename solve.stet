@@ -5,19 +5,21 @@ part of lookfirst
 
 import ./dead_ends { Explained }
 import ./graph { Arrow, Graph, StateId }
-import ./search { Choice, Search }
+import ./search { Choice, OutOfSets, Search }
 
 pub type Answer<State, Action: Key + Copy + Owned, Observation: Key + Copy + Owned> =
   | plan(Plan<Action, Observation>)
   | unresolved(List<State>)
 
-// With no starts every plan would work, and a script would be told that it was already done.
-pub type SolveError = no_starts
+pub type SolveError =
+  | no_starts  // Every plan would work, and a script would be told that it was already done.
+  | too_many_sets(Size)  // The search needed more than this `max_sets`. A plan may still exist.
 
 SolveError is Shown {
   fn text(self) -> LogLine {
     match self {
       :no_starts => "there are no starting states"
+      :too_many_sets(limit) => "no answer was found within max_sets, which is {limit}"
     }
   }
 }
@@ -25,8 +27,16 @@ SolveError is Shown {
 // Returns a plan that works from every one of the starts. If there's none, it returns some starts
 // that no one plan works for, in the order given, and without any one of them the rest would have a
 // plan.
-pub fn World.solve(self, starts: [State]) -> Answer<State, Action, Observation> fails SolveError {
-  claim fails == starts.is_empty()
+//
+// The search can take time and memory that are exponential in the number of states. `max_sets`
+// limits how many sets of states it may meet. If that's enough to show that there's no plan, but
+// not to finish narrowing the starts, then the answer may have more of them than it needs.
+pub fn World.solve(
+  self,
+  starts: [State],
+  max_sets: Size? = none,
+) -> Answer<State, Action, Observation> fails SolveError {
+  claim if starts.is_empty() { fails :no_starts } else if max_sets is none { succeeds }
   claim if succeeds and result is :plan(plan) {
     every start in starts { @works_from(plan, 0, start) }
   }
@@ -39,8 +49,12 @@ pub fn World.solve(self, starts: [State]) -> Answer<State, Action, Observation> 
   var numbering = Numbering<State, Action, Observation> { states: Set.of(starts) }
   ids = List.filled_by(numbering.states.size, id => u32(id))
   graph = numbering.graph_of(self)
-  var search = Search.new(graph)
-  if search.find_plan(ids) is some(steps) {
+  var search = Search.new(graph, max_sets)
+  found = search.find_plan(ids) catch OutOfSets(_) {
+    fail :too_many_sets(max_sets else panic("only a limit stops the search"))
+  }
+
+  if found is some(steps) {
     plan = numbering.plan_of(steps)
     if @find_flaw(starts, plan) is not none { panic("the search's plan works") }
     return :plan(plan)

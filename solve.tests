@@ -82,3 +82,18 @@ test "a start or an outcome that's listed twice counts once" {
 }
 
 test "an empty list of starts is refused" { expect world_of([]).solve([]) fails :no_starts }
+
+test "a search that needs more than max_sets fails, and doesn't say that there's no plan" {
+  world = world_of(["step a b -", "step b ok -"])
+  expect world.solve(["a"], max_sets: 3) is :plan(_)
+  expect world.solve(["a"], max_sets: 2) fails :too_many_sets(2)
+  expect world.solve(["a"], max_sets: 0) fails :too_many_sets(0)
+  expect "{SolveError.too_many_sets(2)}" == "no answer was found within max_sets, which is 2"
+}
+
+test "reaching max_sets while narrowing still gives states that have no plan" {
+  world = world_of(["x a ok -", "x b ok -", "y c ok -"])
+  expect world.solve(["a", "b", "c"], max_sets: 1) is :unresolved(states)
+    and states == ["a", "b", "c"]
+  expect world.solve(["a", "b", "c"]) is :unresolved(states) and states == ["b", "c"]
+}

@@ -114,6 +114,23 @@ test "it agrees with the model on random worlds" {
   expect long_plans > 3000
 }
 
+test "whatever max_sets is, an answer agrees with the model" {
+  var rng = random.new(2)
+  for _ in 0..200 {
+    puzzle = random_puzzle(edit rng)
+    world = world_of(puzzle)
+    solvable = solvable_sets(puzzle)
+    starts = 1 + rng.below(solvable.size - 1)
+    for max_sets in 0..30 {
+      answer = world.solve(members(starts), max_sets) catch :too_many_sets(_) { continue }
+      match answer {
+        :plan(_) => expect solvable[starts]
+        :unresolved(states) => expect not solvable[states.sum(state => 1 << state)]
+      }
+    }
+  }
+}
+
 type Below3 = Int where 0 <= it < 3
 type Below4 = Int where 0 <= it < 4
 type Below16 = Int where 0 <= it < 16
