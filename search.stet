@@ -39,6 +39,10 @@ pub type Search {
   candidates: Heap<Candidate> = Heap(),
   resumed: Deque<Attempt> = Deque(),  // The branch that each was waiting on has been solved.
 
+  // How many more actions to weigh or try before the next sweep. A sweep visits every set and every
+  // candidate, so this is set in proportion to those.
+  work_until_sweep: Int = 0,
+
   // Each step comes after those that it leads to, and none means "done". Sets that are solved in
   // the same way share a step.
   steps: Map<Choice?, ()> = Map(),
@@ -68,17 +72,16 @@ pub fn Search.find_plan(edit self, states: [StateId]) -> List<Choice?>? fails Ou
 
   root = @intern(states)
   @explore(root)
-  var tries_until_sweep = 0
+  @work_until_sweep = 0
   while @status(root) is :open {
     if @resumed.pop_front() is some(attempt) {
       @advance(attempt)
-    } else if tries_until_sweep > 0 and @candidates.pop(is_more_promising) is some(candidate) {
+    } else if @work_until_sweep > 0 and @candidates.pop(is_more_promising) is some(candidate) {
       @attempt(candidate)
-      tries_until_sweep -= 1
+      @work_until_sweep -= 1
     } else {
-      // A sweep visits every set, so spacing them like this keeps their cost in proportion.
       @sweep()
-      tries_until_sweep = @nodes.size
+      @work_until_sweep = 4 * (@nodes.size + @candidates.size)
     }
   }
 
@@ -131,6 +134,7 @@ fn Search.explore(edit self, set: SetId) {
   if @graph.are_goals(states) { return @solve(set, @add_step(none)) }
   if @dead_ends.within(states) is not none { return @abandon(set) }
   for action in @graph.actions(states[0]) {
+    @work_until_sweep -= 1
     if @difficulty_after(states, action) is some(difficulty) {
       @candidates.push(Candidate { difficulty, set, action }, is_more_promising)
     }
