@@ -1,0 +1,38 @@
+// Worlds that are too large for the model. `solve` panics if its answer fails its check, so these
+// need only look at what that check leaves out.
+
+import lookfirst { World }
+import random
+
+data Place { row: Int, column: Int }
+
+fn random_place(edit rng: random.Rng) -> Place { Place { row: rng.below(5), column: rng.below(6) } }
+
+test "unresolved states have a plan once any one of them is left out" {
+  set_time_limit(120s)
+  var rng = random.new(3), plans = 0, groups = 0
+  for _ in 0..200 {
+    var world = World<Place, Int, Bool>.new(List.filled_by(4, _ => random_place(edit rng)))
+    for cell in 0..30 {
+      from = Place { row: cell / 6, column: cell % 6 }
+      for action in 0..4 {
+        for _ in 0..[0, 1, 1, 1, 1, 2][rng.below(6)] {
+          world.add(action, from, to: random_place(edit rng), seen: rng.below(4) == 0)
+        }
+      }
+    }
+
+    :unresolved(states) = world.solve(List.filled_by(6, _ => random_place(edit rng))) else {
+      plans += 1
+      continue
+    }
+
+    if states.size == 1 { continue }
+    groups += 1
+    for left_out in states {
+      expect world.solve(states.filter(state => state != left_out)) is :plan(_)
+    }
+  }
+
+  expect plans >= 10 and groups >= 10
+}
