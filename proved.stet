@@ -33,3 +33,17 @@ pub fn script_recovers(
 
   world.is_goal(state)
 }
+
+// The whole journey: whatever plan `solve` returns, a script that follows it recovers from any of
+// the starts. This also has `solve`'s own claims proved for Text.
+pub fn solved_world_recovers(
+  world: World<Text, Text, Text>,
+  starts: [Text],
+  start: Text,
+  luck: [Size],
+) -> Bool {
+  claim if starts.has(start) { succeeds and result }
+
+  :plan(plan) = world.solve(starts) else return true
+  luck.size != plan.steps.size or script_recovers(world, plan, start, luck)
+}
