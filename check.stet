@@ -79,8 +79,6 @@ fn World.take_step(
   outcomes = @outcomes(state, action)
   if outcomes.is_empty() { return :not_allowed }
   for done, outcome in outcomes {
-    invariant possible.size == plan.steps.size
-    invariant every earlier in outcomes[..done] { branches.has(earlier.seen) }
     invariant @all_work_from(plan, possible, at + 1)
       == (@all_work_from(plan, old possible, at + 1) and every earlier in outcomes[..done] {
         branches.get(earlier.seen) is some(next) and @works_from(plan, next, earlier.state)

@@ -85,8 +85,6 @@ fn World.may_reach_all(
     invariant every target in reached { @may_reach(states, action, seen, target) }
 
     for outcome in @outcomes(state, action) {
-      invariant every target in reached { @may_reach(states, action, seen, target) }
-
       if outcome.seen == seen { reached.add(outcome.state) }
     }
   }
