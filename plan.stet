@@ -13,17 +13,24 @@ pub type Step<Action: Key + Copy + Owned, Observation: Key + Copy + Owned> =
 pub type Plan<Action: Key + Copy + Owned, Observation: Key + Copy + Owned> {
   pub readonly steps: List<Step<Action, Observation>>,
 }
-  claim @steps.size > 0
-  claim every at, step in @steps {
+  claim leads_forward(@steps)
+
+// Whether there's a first step, and every branch leads to a later one.
+pub spec fn leads_forward<Action: Key + Copy + Owned, Observation: Key + Copy + Owned>(
+  steps: [Step<Action, Observation>],
+) -> Bool {
+  steps.size > 0 and every at, step in steps {
     if step is :act(_, branches) {
-      every _, next in branches { at < next < @steps.size }
+      every _, next in branches { at < next < steps.size }
     }
   }
+}
 
 // Makes a plan from steps that were saved or written by hand. Returns none if there are no steps,
 // or if a branch doesn't lead to a later one.
 pub fn Plan.of(take steps: List<Step<Action, Observation>>) -> Plan<Action, Observation>? {
   claim if result is some(plan) { identical(plan.steps, old steps) }
+  claim (result is not none) == leads_forward(old steps)
 
   if steps.is_empty() { return none }
   for at, step in steps {
@@ -90,6 +97,7 @@ pub fn Run.action(self) -> Action? {
 // Moves on, given what was seen after taking the action. If it fails, the run stays where it was.
 pub fn Run.observe(edit self, seen: Observation) fails Unexpected {
   claim identical(@plan, old @plan)
+  claim succeeds == (@plan.steps[old @step] is :act(_, known) and known.has(seen))
   claim if succeeds { @step > old @step } else { @step == old @step }
 
   :act(_, branches) = @plan.steps[@step] else fail Unexpected { step: @step }
