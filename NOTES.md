@@ -19,3 +19,9 @@
 5. I'm told that states can't be resolved only if no plan exists for them.
 
 ## Other rules
+- The same world, listed in the same order, always gives the same answer.
+- A start or an outcome that's listed twice counts once.
+- Unresolved states come in the order that the starts were given.
+- A state with no actions needs no declaring, so a misspelled one is just a state with no way out.
+- A plan may leave a goal state and come back, if it can't yet know that it's there.
+- A run that refuses an observation stays at its step. A run that's done refuses every observation.

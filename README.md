@@ -1,2 +1,74 @@
 # lookfirst
-Builds branching plans for a world whose starting state is uncertain. SPEC.md describes it.
+Builds branching plans for a world whose starting state is uncertain, such as a device that a recovery script can only partly inspect. You list the possible starts, and what each action may do and show. You get a plan that branches on what it sees and reaches a goal in every case, or else the starts that no plan can cover.
+
+Add it to a Stet project with `stet add PATH_TO_THIS_FOLDER local/lookfirst`.
+
+```stet
+import local/lookfirst { World }
+
+fn main() {
+  var world = World<Text, Text, Text>.new(goals: ["working"])
+  world.add("look", from: "hung", to: "hung", seen: "amber")
+  world.add("look", from: "unplugged", to: "unplugged", seen: "dark")
+  world.add("reboot", from: "hung", to: "working", seen: "green")
+
+  // An action may have several outcomes.
+  world.add("plug in", from: "unplugged", to: "working", seen: "green")
+  world.add("plug in", from: "unplugged", to: "hung", seen: "amber")
+
+  match world.solve(["hung", "unplugged"]) {
+    :plan(plan) => {
+      Console.print("{plan}")
+
+      var run = plan.start()
+      while run.action() is some(action) { run.observe(perform(action)) }
+    }
+    :unresolved(states) => Console.print("no one plan covers {states}")
+  }
+}
+
+// Put your own code here, which takes the action and returns what it saw.
+fn perform(action: Str) -> Text { if action == "look" { "amber" } else { "green" } }
+```
+```text
+0: look (dark -> 1, amber -> 2)
+1: plug in (amber -> 2, green -> 3)
+2: reboot (green -> 3)
+3: done
+```
+
+States, actions and observations can be of any types that can be a Map's keys. demo/main.stet uses variants, and shows both kinds of answer.
+
+| Call | What it does |
+|-|-|
+| `World.new(goals)` | Makes a world in which nothing is allowed yet. |
+| `world.add(action, from, to, seen)` | Lists one outcome. An action is allowed in just those states where it has one. If an action shows nothing, give all its outcomes the same `seen`. |
+| `world.solve(starts)` | Returns `:plan(plan)` or `:unresolved(states)`. It fails with `:no_starts` if the list is empty. |
+| `world.solve(starts, max_sets: n)` | The same, but fails with `:too_many_sets(n)` if it has met n sets of states and needs more to decide. |
+| `plan.start()` | Returns a run. `run.action()` is what to do now, or none at the end. `run.observe(seen)` moves on, and fails with `Unexpected` if the plan has no branch for that. |
+| `plan.steps`, `Plan.of(steps)` | Give a plan as plain data, and make one from it. |
+| `plan.depth()` | Returns the number of actions on its longest path. |
+| `world.find_flaw(starts, plan)` | Checks any plan, such as an old one against a changed world. It returns a step and a state where the plan goes wrong, or none. |
+
+- A plan ends only when every state that's still possible is a goal. It never loops, so "retry until it works" isn't a plan.
+- `:unresolved` has only the starts that are to blame: leave out any one of them, and the rest have a plan. Other starts may have troubles of their own. If `max_sets` runs out while they're being narrowed down, you may get more than that.
+- Plans tend to be short, but aren't always the shortest.
+
+## Speed
+The search tries small sets near the goal first, and gives up on any set that contains one with no plan. Bisecting 1,000 faults with 999 tests takes under a second, as does finding that one missing test makes it impossible. A machine with 16 parts, in any of 65,536 states, takes about 3 seconds. test/large.stet has these and others.
+
+In the worst case, time and memory are exponential in the number of states. The slowest of 300 random worlds of 100 states took 3 seconds with a `max_sets` of 100,000, and 3 minutes with 1,000,000. So set that limit if you don't control the world.
+
+## What's proved
+The search itself isn't proved. **Each of its answers is checked on every call,** against the world as you listed it, and `solve` panics sooner than return one that fails. What's proved is that those checks are enough:
+- A script that follows a returned plan ends at a goal, from every listed start and under every listed outcome. It takes finitely many steps, takes only allowed actions, and has a branch for all that it can see (proved.stet).
+- If the answer is `:unresolved`, its states are among the starts, and no plan at all works from all of them.
+- `find_flaw` returns none exactly when the plan works from every start.
+- `add` records the outcome that it's given, and changes no other.
+
+The code is generic, and its proofs are checked for particular types: Int, the demo's variants and, for a script that follows a plan, Text. Branches depend only on what was observed because a plan and a run hold no states, as their types show.
+
+## What's only tested
+- That the search ends, and with an answer that passes its check. It's compared with a model that tries every set of states, on over a thousand small worlds.
+- That unresolved starts are narrowed as far as they can be, and that `max_sets` is kept.
+- Which step, state and reason a flaw names, and a plan's depth and text.
