@@ -86,10 +86,16 @@ Unexpected is Shown {
   }
 }
 
-pub fn Plan.start(self) -> Run<Action, Observation> { Run { plan: self, step: 0 } }
+pub fn Plan.start(self) -> Run<Action, Observation> {
+  claim identical(result.plan, self) and result.step == 0
+
+  Run { plan: self, step: 0 }
+}
 
 // Returns the action to take now, or none if the plan is done.
 pub fn Run.action(self) -> Action? {
+  claim if @plan.steps[@step] is :act(planned, _) { result == planned } else { result is none }
+
   :act(action, _) = @plan.steps[@step] else return none
   action
 }
@@ -99,6 +105,11 @@ pub fn Run.observe(edit self, seen: Observation) fails Unexpected {
   claim identical(@plan, old @plan)
   claim succeeds == (@plan.steps[old @step] is :act(_, known) and known.has(seen))
   claim if succeeds { @step > old @step } else { @step == old @step }
+  claim if @plan.steps[old @step] is :act(_, known) and known.get(seen) is some(next) {
+    @step == next
+  } else {
+    fails Unexpected { step } and step == old @step
+  }
 
   :act(_, branches) = @plan.steps[@step] else fail Unexpected { step: @step }
   @step = branches.get(seen) else fail Unexpected { step: @step }

@@ -29,6 +29,16 @@ test "an observation with no branch is refused, and the run stays where it was" 
   expect "{Unexpected { step: 2 }}" == "step 2 of the plan has no branch for what was observed"
 }
 
+test "a refusal partway through names that step, and the run can go on from it" {
+  plan = try look_then_fix()
+  var run = plan.start()
+  run.observe("red")
+  expect run.observe("green") fails Unexpected { step: 1 }
+  expect run.action() == "fix"
+  run.observe("ok")
+  expect run.action() is none
+}
+
 test "steps that are missing, or that could repeat, aren't a plan" {
   expect Plan<Text, Text>.of([]) is none
   expect Plan.of([act("retry", [("ok", 1), ("no", 0)]), :done]) is none
