@@ -41,13 +41,42 @@ pub fn Plan.of(take steps: List<Step<Action, Observation>>) -> Plan<Action, Obse
   Plan { steps }
 }
 
+// Whether some path from the step `at` has at least this many actions.
+pub spec fn Plan.may_take(self, at: Int, actions: Int) -> Bool {
+  decreases actions
+
+  if actions <= 0 { return true }
+  if not 0 <= at < @steps.size { return false }
+  :act(_, branches) = @steps[at] else return false
+  actions == 1 or any _, next in branches { @may_take(next, actions - 1) }
+}
+
 // Returns the number of actions on the plan's longest path.
 pub fn Plan.depth(self) -> Int {
+  claim every actions: Int { @may_take(0, actions) == (actions <= result) }
+  claim terminates
+  claim never panics
+
   var depths = List.filled(@steps.size, 0)
   for at, step in reverse @steps {
+    invariant depths.size == @steps.size
+    invariant every earlier in 0..at { depths[earlier] == 0 }
+    invariant every later in at..@steps.size {
+      0 <= depths[later] <= @steps.size - later
+        and every actions: Int { @may_take(later, actions) == (actions <= depths[later]) }
+    }
+
     :act(_, branches) = step else continue
-    depths[at] = 1
-    for _, next in branches { depths[at] = max(depths[at], depths[next] + 1) }
+    var deepest = 0
+    for _, next in branches {
+      invariant deepest == 0 or any _, other in branches { deepest == depths[other] }
+      invariant every seen, other in branches { _rest.has(seen) or depths[other] <= deepest }
+
+      deepest = max(deepest, depths[next])
+    }
+
+    prove every actions: Int { @may_take(at, actions) == (actions <= deepest + 1) }
+    depths[at] = deepest + 1
   }
 
   depths[0]

@@ -51,6 +51,12 @@ test "a plan's depth is its longest path" {
   expect (try Plan<Text, Text>.of([:done])).depth() == 0
 }
 
+test "a plan's depth counts a long branch that comes after a short one" {
+  look = act("look", each([("green", 1), ("red", 2)], [("red", 2), ("green", 1)]))
+  plan = try Plan.of([look, :done, act("stop", [("ok", 3)]), act("boot", [("ok", 4)]), :done])
+  expect plan.depth() == 3
+}
+
 test "a plan prints a line for each step" {
   expect "{try look_then_fix()}" == "0: look (red -> 1, green -> 2)\n1: fix (ok -> 2)\n2: done"
 }
