@@ -21,6 +21,61 @@ pub data Flaw<State, Observation> { step: Size, state: State, reason: Reason<Obs
 
 pub type Reason<Observation> = not_a_goal | not_allowed | no_branch(Observation)
 
+// Whether a script that follows a plan from one of the starts may come to the step `at` with the
+// world in this state.
+pub spec fn World.may_come_to(
+  self,
+  starts: [State],
+  plan: Plan<Action, Observation>,
+  at: Int,
+  state: State,
+) -> Bool {
+  decreases at
+
+  if not 0 <= at < plan.steps.size { return false }
+  if at == 0 { return starts.has(state) }
+  any earlier in 0..at {
+    any before: State {
+      @may_come_to(starts, plan, earlier, before) and @may_lead(plan, earlier, before, at, state)
+    }
+  }
+}
+
+// Whether taking the step `at` in this state may lead straight to the step `next`, in the state
+// `to`.
+spec fn World.may_lead(
+  self,
+  plan: Plan<Action, Observation>,
+  at: Int,
+  state: State,
+  next: Int,
+  to: State,
+) -> Bool {
+  0 <= at < plan.steps.size
+    and plan.steps[at] is :act(action, branches)
+    and any outcome in @outcomes(state, action) {
+      outcome.state == to and branches.get(outcome.seen) is some(step) and step == next
+    }
+}
+
+// Whether the step `at` goes wrong in this state, for this reason.
+pub spec fn World.goes_wrong(
+  self,
+  plan: Plan<Action, Observation>,
+  at: Int,
+  state: State,
+  reason: Reason<Observation>,
+) -> Bool {
+  if not 0 <= at < plan.steps.size { return false }
+  match reason {
+    :not_a_goal => plan.steps[at] is :done and not @is_goal(state)
+    :not_allowed => plan.steps[at] is :act(action, _) and @outcomes(state, action).size == 0
+    :no_branch(seen) => plan.steps[at] is :act(action, branches)
+      and not branches.has(seen)
+      and any outcome in @outcomes(state, action) { outcome.seen == seen }
+  }
+}
+
 // Returns a way that the plan can go wrong, or none if it works from every one of the starts. Use
 // it on a plan that was written by hand, or made before the world changed.
 pub fn World.find_flaw(
@@ -30,6 +85,15 @@ pub fn World.find_flaw(
 ) -> Flaw<State, Observation>? {
   claim (result is none) == every start in starts { @works_from(plan, 0, start) }
 
+  // The flaw that it names can really happen.
+  claim if result is some(flaw) {
+    @may_come_to(starts, plan, flaw.step, flaw.state)
+      and @goes_wrong(plan, flaw.step, flaw.state, flaw.reason)
+  }
+
+  claim terminates
+  claim never panics
+
   // The states that the world may be in at each step. Branches only lead forward, so a step's set
   // is complete by the time that the loop comes to it.
   var possible = List.filled(plan.steps.size, Set<State>())
@@ -38,6 +102,7 @@ pub fn World.find_flaw(
   for at in 0..plan.steps.size {
     invariant possible.size == plan.steps.size
     invariant plan_works == @all_work_from(plan, possible, at)
+    invariant @may_come_to_all(starts, plan, possible)
 
     states = possible[at].keys()
     for done, state in states {
@@ -45,7 +110,9 @@ pub fn World.find_flaw(
       invariant plan_works
         == (@all_work_from(plan, possible, at + 1)
           and every left in states[done..] { @works_from(plan, at, left) })
+      invariant @may_come_to_all(starts, plan, possible)
 
+      prove @may_come_to(starts, plan, at, state)
       if @take_step(plan, at, state, edit possible) is some(reason) {
         return Flaw { step: at, state, reason }
       }
@@ -72,6 +139,13 @@ fn World.take_step(
       == (@all_work_from(plan, old possible, at + 1) and @works_from(plan, at, state))
   } else {
     not @works_from(plan, at, state)
+  }
+
+  claim if result is some(reason) { @goes_wrong(plan, at, state, reason) }
+  claim every next, states in possible {
+    every to in states {
+      (old possible)[next].has(to) or @may_lead(plan, at, state, next, to)
+    }
   }
 
   :act(action, branches) = plan.steps[at]
@@ -102,5 +176,17 @@ spec fn World.all_work_from(
     if at >= first {
       every state in states { @works_from(plan, at, state) }
     }
+  }
+}
+
+// Whether a script may come to each step in all of that step's states.
+spec fn World.may_come_to_all(
+  self,
+  starts: [State],
+  plan: Plan<Action, Observation>,
+  possible: [Set<State>],
+) -> Bool {
+  every at, states in possible {
+    every state in states { @may_come_to(starts, plan, at, state) }
   }
 }

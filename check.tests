@@ -35,6 +35,11 @@ test "a plan needs a branch for every outcome" {
     == Flaw { step: 0, state: "ready", reason: :no_branch("dim") }
 }
 
+test "the observation that's named is the one with no branch, wherever it was listed" {
+  expect flaw_in([act("look", [("dark", 1), ("dim", 2)]), act("reset", [("beep", 2)]), :done])
+    == Flaw { step: 0, state: "ready", reason: :no_branch("bright") }
+}
+
 test "a step that two branches share has to work for both" {
   look = act("look", [("dark", 1), ("bright", 2), ("dim", 1)])
   expect flaw_in([look, act("reset", [("beep", 2)]), :done])
