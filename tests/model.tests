@@ -1,19 +1,9 @@
 // Compares the package with a slow model that's written from the spec's words. The model tries
 // every set of states, and calls nothing of the package's.
 
-import lookfirst { Plan, Run, World }
+import lookfirst { Run }
 import random
-
-data Rule { action: Int, from: Int, to: Int, seen: Int }
-
-// States are numbered from 0, and a set of them is a number with one bit for each.
-data Puzzle { state_count: Int, goals: Int, rules: List<Rule> }
-
-fn members(set: Int) -> List<Int> {
-  List.filled_by(8, state => state).filter(state => has(set, state))
-}
-
-fn has(set: Int, state: Int) -> Bool { ((set >> state) & 1) == 1 }
+import ./puzzles { Puzzle, Rule, has, members, random_puzzle, world_of }
 
 // Returns whether each set of states has a plan.
 fn solvable_sets(puzzle: Puzzle) -> List<Bool> {
@@ -54,12 +44,6 @@ fn expect_recovery(puzzle: Puzzle, run: Run<Int, Int>, state: Int) {
   }
 }
 
-fn world_of(puzzle: Puzzle) -> World<Int, Int, Int> {
-  var world = World<Int, Int, Int>.new(members(puzzle.goals))
-  for rule in puzzle.rules { world.add(rule.action, rule.from, rule.to, rule.seen) }
-  world
-}
-
 // Tries every set of starts, and returns how many of them needed a plan of several actions.
 fn expect_agreement(puzzle: Puzzle) -> Int {
   world = world_of(puzzle)
@@ -82,27 +66,6 @@ fn expect_agreement(puzzle: Puzzle) -> Int {
   }
 
   long_plans
-}
-
-// Most actions are allowed in most states, and some have a second outcome.
-fn random_puzzle(edit rng: random.Rng) -> Puzzle {
-  state_count = 3 + rng.below(4)
-  observation_count = 1 + rng.below(3)
-  var rules = List<Rule>()
-  for action in 0..2 + rng.below(3) {
-    for from in 0..state_count {
-      for _ in 0..[0, 1, 1, 1, 1, 2][rng.below(6)] {
-        rules.push(Rule {
-          action,
-          from,
-          to: rng.below(state_count),
-          seen: rng.below(observation_count),
-        })
-      }
-    }
-  }
-
-  Puzzle { state_count, goals: 1 | (1 << rng.below(state_count)), rules }
 }
 
 test "it agrees with the model on random worlds" {

@@ -1,7 +1,8 @@
 // Plans of any shape, as a user might write them, compared with a plain walk down every path.
 
-import lookfirst { Plan, Step }
+import lookfirst { Flaw, Plan, Step }
 import random
+import ./puzzles { Puzzle, has, members, random_puzzle, world_of }
 
 // Steps may be shared, never reached or without branches, and branches are listed in any order.
 fn random_plan(edit rng: random.Rng) -> Plan<Int, Int> {
@@ -30,4 +31,64 @@ test "a plan's depth is the longest of all its paths" {
     plan = random_plan(edit rng)
     expect plan.depth() == path_lengths(plan, 0).max()
   }
+}
+
+// Returns every way that a plan can go wrong from a step and a state.
+fn all_flaws(puzzle: Puzzle, plan: Plan<Int, Int>, step: Size, state: Int) -> List<Flaw<Int, Int>> {
+  :act(action, branches) = plan.steps[step] else {
+    return if has(puzzle.goals, state) { [] } else { [Flaw { step, state, reason: :not_a_goal }] }
+  }
+
+  outcomes = puzzle.rules.filter(rule => rule.action == action and rule.from == state)
+  if outcomes.is_empty() { return [Flaw { step, state, reason: :not_allowed }] }
+  var flaws = List<Flaw<Int, Int>>()
+  for outcome in outcomes {
+    if branches.get(outcome.seen) is some(next) {
+      flaws.append(all_flaws(puzzle, plan, next, outcome.to))
+    } else {
+      flaws.push(Flaw { step, state, reason: :no_branch(outcome.seen) })
+    }
+  }
+
+  flaws
+}
+
+// Returns the flaw that `find_flaw` names, which has to be one that the walk finds too.
+fn expect_real_flaw(puzzle: Puzzle, starts: [Int], plan: Plan<Int, Int>) -> Flaw<Int, Int>? {
+  flaws = starts.flat_map(start => all_flaws(puzzle, plan, 0, start))
+  named = world_of(puzzle).find_flaw(starts, plan)
+  expect if named is some(flaw) { flaws.has(flaw) } else { flaws.is_empty() }
+  named
+}
+
+test "a flaw in a plan that was written at random is one that can happen" {
+  var rng = random.new(5)
+  for _ in 0..2000 {
+    puzzle = random_puzzle(edit rng)
+    starts = members(rng.below(1 << puzzle.state_count))
+    _ = expect_real_flaw(puzzle, starts, random_plan(edit rng))
+  }
+}
+
+test "a flaw in a plan whose world has changed is one that can happen" {
+  var rng = random.new(6), still_working = 0, late_flaws = 0
+  for _ in 0..2000 {
+    var puzzle = random_puzzle(edit rng)
+    starts = members(1 + rng.below((1 << puzzle.state_count) - 1))
+    :plan(plan) = world_of(puzzle).solve(starts) else continue
+    changed = rng.below(puzzle.rules.size)
+    match rng.below(3) {
+      0 => puzzle.rules[changed].to = rng.below(puzzle.state_count)
+      1 => puzzle.rules[changed].seen = rng.below(3)
+      else => puzzle.rules[changed].action = rng.below(4)
+    }
+
+    match expect_real_flaw(puzzle, starts, plan) {
+      some(flaw) => late_flaws += Int(flaw.step >= 2)
+      none => still_working += 1
+    }
+  }
+
+  // Random plans mostly fail at once, so these have to cover the rest.
+  expect still_working >= 100 and late_flaws >= 50
 }

@@ -1,0 +1,42 @@
+// Small worlds as plain data, which the tests' models read in place of a World.
+
+import lookfirst { World }
+import random
+
+pub data Rule { action: Int, from: Int, to: Int, seen: Int }
+
+// States are numbered from 0, and a set of them is a number with one bit for each.
+pub data Puzzle { state_count: Int, goals: Int, rules: List<Rule> }
+
+pub fn members(set: Int) -> List<Int> {
+  List.filled_by(8, state => state).filter(state => has(set, state))
+}
+
+pub fn has(set: Int, state: Int) -> Bool { ((set >> state) & 1) == 1 }
+
+pub fn world_of(puzzle: Puzzle) -> World<Int, Int, Int> {
+  var world = World<Int, Int, Int>.new(members(puzzle.goals))
+  for rule in puzzle.rules { world.add(rule.action, rule.from, rule.to, rule.seen) }
+  world
+}
+
+// Most actions are allowed in most states, and some have a second outcome.
+pub fn random_puzzle(edit rng: random.Rng) -> Puzzle {
+  state_count = 3 + rng.below(4)
+  observation_count = 1 + rng.below(3)
+  var rules = List<Rule>()
+  for action in 0..2 + rng.below(3) {
+    for from in 0..state_count {
+      for _ in 0..[0, 1, 1, 1, 1, 2][rng.below(6)] {
+        rules.push(Rule {
+          action,
+          from,
+          to: rng.below(state_count),
+          seen: rng.below(observation_count),
+        })
+      }
+    }
+  }
+
+  Puzzle { state_count, goals: 1 | (1 << rng.below(state_count)), rules }
+}
