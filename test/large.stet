@@ -134,6 +134,12 @@ fn expect_unresolved(name: Str, puzzle: Puzzle, count: Int) {
   if states.size != count { panic("{states.size} states are unresolved") }
 }
 
+fn expect_sets_needed(puzzle: Puzzle, count: Size) {
+  if puzzle.world.solve(puzzle.starts, count) is not :plan(_) { panic("there should be a plan") }
+  _ = puzzle.world.solve(puzzle.starts, count - 1) catch :too_many_sets(_) { return }
+  panic("the search met more sets than its limit")
+}
+
 fn main() {
   // A change to the search's guesses shouldn't make these plans any longer.
   expect_plan("bisection", bisection(1000), 11)
@@ -147,4 +153,6 @@ fn main() {
   expect_unresolved("blind spot", bisection(1000, blind_spot: 700), 2)
   expect_unresolved("hidden part", parts(16, hidden: 1), 2)
   expect_unresolved("endless room", endless_room(40), 2)
+
+  expect_sets_needed(corridor(200_000), 200_001)
 }
