@@ -34,7 +34,8 @@ type Attempt {
 pub type Search {
   graph: read Graph,
   pub readonly dead_ends: DeadEnds,
-  sets_left: Size?,  // How many more sets it may meet, over all of its calls. None is no limit.
+  max_sets: Size?,                          // None is no limit.
+  pub readonly sets_met: Size = 0,          // This counts over all of its calls.
   nodes: Map<List<StateId>, Node> = Map(),  // A SetId is a position in this.
   candidates: Heap<Candidate> = Heap(),
   resumed: Deque<Attempt> = Deque(),  // The branch that each was waiting on has been solved.
@@ -47,22 +48,32 @@ pub type Search {
   // the same way share a step.
   steps: Map<Choice?, ()> = Map(),
 }
+  claim if @max_sets is some(limit) { @sets_met <= limit }
+
+  // The limit never changes, and no set is ever given back.
+  claim every pub method { @max_sets == old @max_sets and @sets_met >= old @sets_met }
 
 pub data OutOfSets {}
 
 pub fn Search.new(graph: Graph, max_sets: Size?) -> Search {
+  claim result.max_sets == max_sets and result.sets_met == 0
+
   var dead_ends = DeadEnds.new()
   for state, distance in graph.distances {
     if distance is none { dead_ends.add([u32(state)]) }
   }
 
-  Search { graph, dead_ends, sets_left: max_sets }
+  Search { graph, dead_ends, max_sets }
 }
 
 // Returns a plan's steps, in which none means "done", or else none if the states have no plan. They
 // have to be in order, without repeats.
 pub fn Search.find_plan(edit self, states: [StateId]) -> List<Choice?>? fails OutOfSets {
   require not states.is_empty()
+
+  // It counts each set that it meets once, and gives up only when it has none to spare.
+  claim @sets_met == old @sets_met + @nodes.size
+  claim if fails { @max_sets == @sets_met }
 
   // Only dead ends carry over. An earlier search's candidates would lead this one astray.
   @nodes.clear()
@@ -121,8 +132,11 @@ fn is_more_promising(a: Candidate, b: Candidate) -> Bool {
 }
 
 fn Search.intern(edit self, states: [StateId]) -> SetId {
+  claim fails == (@max_sets == old @sets_met and not (old @nodes).has(states))
+
   if @nodes.position(states) is some(set) { return set }
-  if @sets_left is some(left) { @sets_left = Size.of(left - 1) else fail OutOfSets {} }
+  if @max_sets == @sets_met { fail OutOfSets {} }
+  @sets_met += 1
   @nodes.position_or_insert(states, Node {})
 }
 

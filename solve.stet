@@ -45,14 +45,17 @@ pub fn World.solve(
     @has_no_plan(states) and @has_no_plan(starts) and every state in states { starts.has(state) }
   }
 
+  // All of its work is one search, with the caller's limit. It gives up only on reaching that.
+  claim Search.new.calls.size <= 1
+  claim before Search.new(_, limit) { limit == max_sets }
+  claim if fails and not starts.is_empty() { fails :too_many_sets(met) and max_sets == met }
+
   if starts.is_empty() { fail :no_starts }
   var numbering = Numbering<State, Action, Observation> { states: Set.of(starts) }
   ids = List.filled_by(numbering.states.size, id => u32(id))
   graph = numbering.graph_of(self)
   var search = Search.new(graph, max_sets)
-  found = search.find_plan(ids) catch OutOfSets(_) {
-    fail :too_many_sets(max_sets else panic("only a limit stops the search"))
-  }
+  found = search.find_plan(ids) catch OutOfSets(_) { fail :too_many_sets(search.sets_met) }
 
   if found is some(steps) {
     plan = numbering.plan_of(steps)
