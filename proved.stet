@@ -5,7 +5,8 @@ import ./lookfirst { Plan, World }
 
 // Plays a script that follows a plan against a device whose state it can't see. `luck` chooses the
 // outcome at each step, so it covers all that the device could do. Returns whether every action was
-// allowed, every observation had a branch, and the device ended at a goal.
+// allowed, every observation had a branch, and the device ended at a goal, within as many actions
+// as the plan's depth.
 pub fn script_recovers(
   world: World<Text, Text, Text>,
   plan: Plan<Text, Text>,
@@ -18,12 +19,15 @@ pub fn script_recovers(
   claim terminates
   claim never panics
 
-  var state = start, run = plan.start()
+  var state = start, run = plan.start(), actions_left = plan.depth()
   while run.action() is some(action) {
     invariant identical(run.plan, plan)
     invariant if world.works_from(plan, 0, start) { world.works_from(plan, run.step, state) }
+    invariant actions_left >= 0 and not plan.may_take(run.step, actions_left + 1)
     decreases plan.steps.size - run.step
 
+    if actions_left == 0 { return false }
+    actions_left -= 1
     outcomes = world.outcomes(state, action)
     if outcomes.is_empty() { return false }
     outcome = outcomes[luck[run.step] % outcomes.size]

@@ -1,0 +1,29 @@
+// The claims here would hold of a script that always said it had recovered. These show that it
+// notices each way of failing.
+
+// A reboot may mend a hung device, or leave it hung.
+fn device() -> World<Text, Text, Text> {
+  var world = World<Text, Text, Text>.new(["ready"])
+  world.add("reboot", from: "hung", to: "ready", seen: "green")
+  world.add("reboot", from: "hung", to: "hung", seen: "dark")
+  world
+}
+
+fn reboot_once(expected: [Text]) -> Plan<Text, Text> {
+  Plan<Text, Text>.of([:act("reboot", Map.of(expected, seen => (copy seen, Size(1)))), :done])
+    else panic("the steps lead forward")
+}
+
+test "a script recovers with good luck, and stops short of the goal with bad" {
+  plan = reboot_once(["green", "dark"])
+  expect script_recovers(device(), plan, "hung", luck: [0, 0])
+  expect not script_recovers(device(), plan, "hung", luck: [1, 0])
+}
+
+test "a script doesn't recover if it takes an action that isn't allowed" {
+  expect not script_recovers(device(), reboot_once(["green", "dark"]), "ready", luck: [0, 0])
+}
+
+test "a script doesn't recover if it has no branch for what it sees, even at the goal" {
+  expect not script_recovers(device(), reboot_once(["dark"]), "hung", luck: [0, 0])
+}
