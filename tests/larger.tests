@@ -36,3 +36,29 @@ test "unresolved states have a plan once any one of them is left out" {
 
   expect plans >= 10 and groups >= 10
 }
+
+test "a large group that's to blame is found exactly, in the order of the starts" {
+  var rng = random.new(8), starts = List.filled_by(50, state => state)
+  for size in 1..=starts.size {
+    // Each action mends every state but one of the group, so only the whole group has no plan.
+    group = copy starts[..size]
+    var world = World<Int, Int, Bool>.new([-1])
+    for member in group {
+      for state in starts {
+        if state != member { world.add(member, from: state, to: -1, seen: true) }
+      }
+    }
+
+    rng.shuffle(edit starts)
+    expect world.solve(starts) is :unresolved(states)
+      and states == starts.filter(state => group.has(state))
+  }
+}
+
+test "the one action that helps is found among thousands that don't" {
+  helpful = each(0, 2500, 4999)
+  var world = World<Int, Int, Bool>.new([-1])
+  for action in 0..5000 { world.add(action, from: -2, to: action, seen: true) }
+  world.add(0, from: helpful, to: -1, seen: true)
+  expect world.solve([-2]) is :plan(plan) and plan.start().action() == helpful
+}
