@@ -35,7 +35,7 @@ pub fn World.solve(
   self,
   starts: [State],
   max_sets: Size? = none,
-) -> Answer<State, Action, Observation> fails SolveError {
+) -> Answer<State, Action, Observation> fails SolveError uses nothing {
   claim if starts.is_empty() { fails :no_starts } else if max_sets is none { succeeds }
   claim if succeeds and result is :plan(plan) {
     every start in starts { @works_from(plan, 0, start) }
