@@ -60,3 +60,12 @@ test "a plan's depth counts a long branch that comes after a short one" {
 test "a plan prints a line for each step" {
   expect "{try look_then_fix()}" == "0: look (red -> 1, green -> 2)\n1: fix (ok -> 2)\n2: done"
 }
+
+test "a long plan prints every step, and every branch in the order that it was listed" {
+  look = act("look", [("red", 30), ("amber", 1), ("green", 12), ("dark", 1)])
+  var steps = [look, act("wait", [])].list()
+  steps.grow_to(31, :done)
+  var expected = "0: look (red -> 30, amber -> 1, green -> 12, dark -> 1)\n1: wait ()"
+  for at in 2..=30 { expected.add("\n{at}: done") }
+  expect "{try Plan.of(steps)}" == expected
+}

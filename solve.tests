@@ -81,7 +81,10 @@ test "a start or an outcome that's listed twice counts once" {
   expect answer([], ["a", "a"]) == "unresolved: a"
 }
 
-test "an empty list of starts is refused" { expect world_of([]).solve([]) fails :no_starts }
+test "an empty list of starts is refused" {
+  expect world_of([]).solve([]) fails :no_starts
+  expect "{SolveError.no_starts}" == "there are no starting states"
+}
 
 test "a search that needs more than max_sets fails, and doesn't say that there's no plan" {
   world = world_of(["step a b -", "step b ok -"])
