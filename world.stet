@@ -34,6 +34,7 @@ pub fn World.add(edit self, action: Action, from: State, to: State, seen: Observ
   }
 
   claim identical(@goals, old @goals)
+  claim every state: State { @is_goal(state) == (old self).is_goal(state) }
 
   @moves.get_or_insert(from, Map()).get_or_insert(action, []).push(Outcome { state: to, seen })
 }
