@@ -21,7 +21,6 @@ pub fn script_recovers(
 
   var state = start, run = plan.start(), actions_left = plan.depth()
   while run.action() is some(action) {
-    invariant identical(run.plan, plan)
     invariant if world.works_from(plan, 0, start) { world.works_from(plan, run.step, state) }
     invariant actions_left >= 0 and not plan.may_take(run.step, actions_left + 1)
     decreases plan.steps.size - run.step
