@@ -25,3 +25,5 @@
 - A state with no actions needs no declaring, so a misspelled one is just a state with no way out.
 - A plan may leave a goal state and come back, if it can't yet know that it's there.
 - A run that refuses an observation stays at its step. A run that's done refuses every observation.
+- `max_sets` covers a whole call of `solve`. Narrowing the starts searches again for each group that
+  it tries, and a set counts once in each of those searches that meets it.

@@ -60,15 +60,24 @@ The search tries small sets near the goal first, and gives up on any set that co
 In the worst case, time and memory are exponential in the number of states. The slowest of 300 random worlds of 100 states took 3 seconds with a `max_sets` of 100,000, and 3 minutes with 1,000,000. So set that limit if you don't control the world.
 
 ## What's proved
-The search itself isn't proved. **Each of its answers is checked on every call,** against the world as you listed it, and `solve` panics sooner than return one that fails. What's proved is that those checks are enough:
-- A script that follows a returned plan ends at a goal, from every listed start and under every listed outcome. It takes finitely many steps, takes only allowed actions, and has a branch for all that it can see (proved.stet).
+The search's answers aren't proved right. **Each is checked on every call,** against the world as you listed it, and `solve` panics sooner than return one that fails. What's proved is that those checks are enough:
+- A script that follows a returned plan ends at a goal, from every listed start and under every listed outcome. It takes at most `plan.depth()` actions, takes only allowed ones, and has a branch for all that it can see (proved.stet).
 - If the answer is `:unresolved`, its states are among the starts, and no plan at all works from all of them.
-- `find_flaw` returns none exactly when the plan works from every start.
-- `add` records the outcome that it's given, and changes no other.
 
-The code is generic, and its proofs are checked for particular types: Int, the demo's variants and, for a script that follows a plan, Text. Branches depend only on what was observed because a plan and a run hold no states, as their types show.
+These are proved outright:
+- `find_flaw` returns none exactly when the plan works from every start. A flaw that it names can really happen: some start can lead to that step in that state, and the plan goes wrong there for that reason.
+- `plan.depth()` is the number of actions on the longest path. It and `find_flaw` always end, and never panic.
+- A run starts at step 0, gives its step's action, and takes the branch for what it observes. If there's no such branch, it stays where it is, and its error names that step.
+- `Plan.of` accepts exactly the lists that have a step, and whose branches all lead to a later one.
+- The search's count of the sets that it has met never passes `max_sets`, narrowing included, and never goes down. `solve` fails with `:too_many_sets` only when that count has reached `max_sets`. The count is of the sets that the search keeps in its table, and not those that it only weighs, so it doesn't bound time or memory.
+- A world's goals are those that it was made with. `add` records the outcome that it's given, and changes no other outcome or goal.
+
+The code is generic, and each proof is checked for particular types: Int, Text or the demo's variants. Two more rules are kept by the compiler. Branches depend only on what was observed, because a plan and a run hold no states. And the same input gives the same answer, because `solve` may use no port, such as a clock.
 
 ## What's only tested
 - That the search ends, and with an answer that passes its check. It's compared with a model that tries every set of states, on over a thousand small worlds.
-- That unresolved starts are narrowed as far as they can be, and that `max_sets` is kept.
-- Which step, state and reason a flaw names, and a plan's depth and text.
+- That unresolved starts are narrowed as far as they can be, and keep their order, in groups of up to 50.
+- That a limit which is just enough gets an answer, that narrowing uses what's left of it, and that a larger limit never gives a worse answer.
+- That listing a start or an outcome twice changes nothing.
+- That the script in proved.stet notices when it fails.
+- The text of plans and errors, and how short the plans in test/large.stet are.
