@@ -2,6 +2,7 @@
 // goes over the limits that it's given.
 
 import lookfirst { Plan, Step, World }
+import random
 import tasks { Limits }
 
 test "checking a long plan from many starts takes little memory" {
@@ -16,4 +17,28 @@ test "checking a long plan from many starts takes little memory" {
 
   flaw = tasks.isolated(limits: Limits { memory: 4 << 20 }, () => world.find_flaw(starts, plan))
   expect flaw is none
+}
+
+test "a check's memory doesn't grow with the plan's length, whatever its branches and its verdict" {
+  // Each action may shuffle the states in two ways, so most of them are possible at every step.
+  var rng = random.new(each(1, 2, 3))
+  works = each(true, false)
+  states = List.filled_by(500, state => state)
+  var world = World<Int, Int, Int>.new(if works { states } else { states[1..] })
+  for action in [0, 0, 1, 1, 2, 2] {
+    var shuffled = copy states
+    rng.shuffle(edit shuffled)
+    for from, to in shuffled { world.add(action, from, to, seen: rng.below(3)) }
+  }
+
+  length = 1000
+  var steps = List.filled(length + 1, Step<Int, Int>.done)
+  for at in 0..length {
+    branches = Map.of([0, 1, 2], seen => (seen, Size(min(at + 1 + rng.below(3), length))))
+    steps[at] = :act(rng.below(3), branches)
+  }
+
+  plan = try Plan.of(steps)
+  flaw = tasks.isolated(limits: Limits { memory: 1 << 20 }, () => world.find_flaw(states, plan))
+  expect (flaw is none) == works
 }
