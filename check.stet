@@ -104,7 +104,8 @@ pub fn World.find_flaw(
     invariant plan_works == @all_work_from(plan, possible, at)
     invariant @may_come_to_all(starts, plan, possible)
 
-    states = possible[at].keys()
+    // No later step needs this set. Keeping them all would take memory for every step and state.
+    states = replace(edit possible[at], Set()).keys()
     for done, state in states {
       invariant possible.size == plan.steps.size
       invariant plan_works
