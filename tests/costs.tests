@@ -42,3 +42,29 @@ test "a check's memory doesn't grow with the plan's length, whatever its branche
   flaw = tasks.isolated(limits: Limits { memory: 1 << 20 }, () => world.find_flaw(states, plan))
   expect (flaw is none) == works
 }
+
+// A test measures this in steps, so it's the same on any machine. The worlds below need a small
+// part of it, or many times as much if the work is quadratic.
+const time_limit = Limits { cpu: :total(500ms) }
+
+const healthy = 0
+const recovered = -1
+
+test "a start that allows every repair doesn't slow the search by being listed first" {
+  // Each probe reads one bit of a fault's code. A healthy device may show either, and no repair
+  // does it harm.
+  bits = 12
+  var world = World<Int, Int, Int>.new([recovered])
+  for bit in 0..bits {
+    for seen in 0..2 { world.add(-1 - bit, from: healthy, to: healthy, seen) }
+  }
+
+  for fault in 1..1 << bits {
+    for bit in 0..bits { world.add(-1 - bit, from: fault, to: fault, seen: (fault >> bit) & 1) }
+    for state in [healthy, fault] { world.add(fault, from: state, to: recovered, seen: 0) }
+  }
+
+  starts = List.filled_by(1 << bits, state => state)
+  answer = tasks.isolated(limits: time_limit, () => world.solve(starts))
+  expect answer is :plan(plan) and plan.depth() == bits + 1
+}
