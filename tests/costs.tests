@@ -60,11 +60,43 @@ test "a start that allows every repair doesn't slow the search by being listed f
   }
 
   for fault in 1..1 << bits {
-    for bit in 0..bits { world.add(-1 - bit, from: fault, to: fault, seen: (fault >> bit) & 1) }
+    for bit in 0..bits {
+      world.add(-1 - bit, from: fault, to: fault, seen: (fault >> bit) & 1)
+    }
+
     for state in [healthy, fault] { world.add(fault, from: state, to: recovered, seen: 0) }
   }
 
   starts = List.filled_by(1 << bits, state => state)
   answer = tasks.isolated(limits: time_limit, () => world.solve(starts))
   expect answer is :plan(plan) and plan.depth() == bits + 1
+}
+
+test "one state with many actions costs little, wherever it's listed and whatever the answer is" {
+  // The busy state stays put while the others walk, so it's in every set that the search meets.
+  busy = each(0, 1, 2)
+  has_plan = each(true, false)
+  length = 10_000
+  var world = World<(Int, Int), Int, Int>.new([(recovered, 0)])
+  for lane in 0..3 {
+    for at in 0..length {
+      if lane == busy {
+        world.add(1 + at, from: (lane, 0), to: (recovered, 0), seen: 0)
+      } else {
+        world.add(0, from: (lane, at), to: (lane, at + 1), seen: 0)
+      }
+    }
+
+    if lane == busy {
+      world.add(0, from: (lane, 0), to: (lane, 0), seen: 0)
+    } else {
+      world.add(if has_plan { 1 } else { -1 }, from: (lane, length), to: (recovered, 0), seen: 0)
+    }
+  }
+
+  answer = tasks.isolated(limits: time_limit, () => world.solve([(0, 0), (1, 0), (2, 0)]))
+  match answer {
+    :plan(plan) => expect has_plan and plan.depth() == length + 1
+    :unresolved(states) => expect not has_plan and states.size == 2 and states.has((busy, 0))
+  }
 }
