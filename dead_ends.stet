@@ -66,7 +66,7 @@ pub fn DeadEnds.explain(self, graph: Graph, dead_end: [StateId]) -> List<Explain
   while explained.size < found.size {
     states = copy found.key_at(explained.size)
     var setbacks = List<(ActionId, ObservationId, Size)>()
-    for action in graph.actions(states[0]) {
+    for action in graph.actions_to_try(states) {
       branches = graph.split(states, action) else continue
       (seen, next) = @first_within(branches) else panic("each action has a branch with no plan")
       setbacks.push((action, seen, found.position_or_insert(next, ())))

@@ -13,6 +13,7 @@ pub data Branch { seen: ObservationId, states: List<StateId> }
 pub type Graph {
   is_goal: List<Bool>,
   arrows: List<List<Arrow>>,  // Each state's are sorted by action.
+  action_counts: List<Int>,
 
   // How many actions a state needs at worst, for a script that can always see the state. It's none
   // if even that script can't be sure to reach a goal.
@@ -23,8 +24,9 @@ pub fn Graph.new(take is_goal: List<Bool>, take arrows: List<List<Arrow>>) -> Gr
   require is_goal.size == arrows.size
 
   for edit row in arrows { row.sort_by_int(arrow => arrow.action) }
+  action_counts = arrows.map(row => row.chunks_by(arrow => arrow.action).size)
   distances = distances_to_goal(is_goal, arrows)
-  Graph { is_goal, arrows, distances }
+  Graph { is_goal, arrows, action_counts, distances }
 }
 
 // An action in a state, and the number of its outcomes that have no distance yet.
@@ -63,8 +65,9 @@ fn distances_to_goal(is_goal: [Bool], arrows: [List<Arrow>]) -> List<Int?> {
 
 pub fn Graph.are_goals(self, states: [StateId]) -> Bool { states.all(state => @is_goal[state]) }
 
-// Returns the actions that are allowed in a state, in order.
-pub fn Graph.actions(self, state: StateId) -> List<ActionId> {
+// Returns, in order, the actions of the state that has fewest. No other is allowed in all of them.
+pub fn Graph.actions_to_try(self, states: [StateId]) -> List<ActionId> {
+  state = states.min_by(state => @action_counts[state]) else panic("a set has a state")
   var actions = @arrows[state].map(arrow => arrow.action)
   actions.dedup()
   actions

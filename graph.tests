@@ -27,7 +27,8 @@ test "an action splits a set by what is seen, and states that meet count once" {
 }
 
 test "an action has to be allowed in every state of a set" {
-  expect sample().actions(2) == [0, 1]
+  expect sample().actions_to_try([2]) == [0, 1]
+  expect sample().actions_to_try([2, 3]) == [0]
   expect sample().split([1, 3], 1) is none
   expect sample().split([0, 1], 0) is none
 }

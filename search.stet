@@ -147,7 +147,7 @@ fn Search.explore(edit self, set: SetId) {
   states = @nodes.key_at(set)
   if @graph.are_goals(states) { return @solve(set, @add_step(none)) }
   if @dead_ends.within(states) is not none { return @abandon(set) }
-  for action in @graph.actions(states[0]) {
+  for action in @graph.actions_to_try(states) {
     @work_until_sweep -= 1
     if @difficulty_after(states, action) is some(difficulty) {
       @candidates.push(Candidate { difficulty, set, action }, is_more_promising)

@@ -58,8 +58,12 @@ fn World.is_dead_end(
 ) -> Bool {
   claim if result { @is_stuck(trap, dead_end) }
 
-  short_of_goal = dead_end.states.first_where(state => not @is_goal(state)) else return false
-  moves = @moves.get(short_of_goal) else return true
+  if dead_end.states.all(state => @is_goal(state)) { return false }
+
+  // Any state's actions include all that the set allows, so go through the fewest.
+  narrowest = dead_end.states.min_by(state => @moves.get(state)?.size else 0)
+    else panic("some state isn't a goal")
+  moves = @moves.get(narrowest) else return true
   moves.all((action, _) => {
     if dead_end.states.any(state => @outcomes(state, action).is_empty()) { return true }
     setback = dead_end.setbacks.get(action) else return false
