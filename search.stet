@@ -4,6 +4,10 @@
 // An attempt at an action waits on one unsolved branch at a time, and only that branch is explored.
 // Since a set is only ever solved by sets that were solved before it, no plan can have a cycle.
 //
+// An open set is needed if it's the root, or a needed set is waiting on it. Only those get their
+// actions tried. Otherwise the wrong turns under a set that's settled would be followed for
+// nothing.
+//
 // Now and then the search looks for sets that have nothing left to try. Those are dead ends, and so
 // is every set that contains one. Without that, a "no" would need a visit to every reachable set.
 
@@ -18,7 +22,16 @@ type SetId = Size
 // A solved set has the position of its step in `Search.steps`.
 type Status = unexplored | open | solved(Size) | hopeless
 
-type Node { status: Status = :unexplored, waiting: List<Attempt> = [] }
+type Node {
+  status: Status = :unexplored,
+  waiting: List<Attempt> = [],  // The attempts that are waiting on it.
+  awaited: List<SetId> = [],    // The sets that its own attempts have waited on.
+
+  // If it's needed, one of the needed sets that wait on it. Following these leads to the root,
+  // which has itself, so sets that only wait on each other aren't needed.
+  needed_by: SetId? = none,
+  set_aside: List<Candidate> = [],  // Its candidates that came up while it wasn't needed.
+}
 
 // An action that a set allows, and that hasn't been tried there yet.
 type Candidate { difficulty: Difficulty, set: SetId, action: ActionId }
@@ -83,6 +96,7 @@ pub fn Search.find_plan(edit self, states: [StateId]) -> List<Choice?>? fails Ou
 
   root = @intern(states)
   @explore(root)
+  @need(root, waiter: root)
   @work_until_sweep = 0
   while @status(root) is :open {
     if @resumed.pop_front() is some(attempt) {
@@ -173,6 +187,7 @@ fn Search.difficulty_after(self, states: [StateId], action: ActionId) -> Difficu
 fn Search.attempt(edit self, candidate: Candidate) {
   Candidate { set, action, .. } = candidate
   if @status(set) is not :open { return }
+  if not @is_needed(set) { return @nodes.value_at(set).set_aside.push(candidate) }
   var branches = @graph.split(@nodes.key_at(set), action) else panic("a candidate is allowed")
 
   // The hardest branch goes first, since it's the likeliest to make the others needless.
@@ -187,7 +202,7 @@ fn Search.advance(edit self, take attempt: Attempt) {
   if @status(attempt.set) is not :open { return }
   while attempt.branches.get(attempt.solved_count) is some((_, next)) {
     if @status(next) is :unexplored { @explore(next) }
-    if @status(next) is not :solved(_) { return @nodes.value_at(next).waiting.push(attempt) }
+    if @status(next) is not :solved(_) { return @wait_on(next, attempt) }
     attempt.solved_count += 1
   }
 
@@ -205,6 +220,12 @@ fn Search.advance(edit self, take attempt: Attempt) {
   }
 }
 
+fn Search.wait_on(edit self, next: SetId, take attempt: Attempt) {
+  @nodes.value_at(attempt.set).awaited.push(next)
+  if @is_needed(attempt.set) { @need(next, waiter: attempt.set) }
+  @nodes.value_at(next).waiting.push(attempt)
+}
+
 // Whether each state that's possible before an attempt's action is in one of its branches.
 fn Search.keeps_every_state(self, attempt: Attempt) -> Bool {
   var after = Set<StateId>()
@@ -218,9 +239,55 @@ fn Search.solve(edit self, set: SetId, step: Size) {
   edit node = @nodes.value_at(set)
   node.status = :solved(step)
   for attempt in replace(edit node.waiting, []) { @resumed.push_back(attempt) }
+  @release(set)
 }
 
-fn Search.abandon(edit self, set: SetId) { @nodes.value_at(set).status = :hopeless }
+fn Search.abandon(edit self, set: SetId) {
+  @nodes.value_at(set).status = :hopeless
+  @release(set)
+}
+
+fn Search.is_needed(self, set: SetId) -> Bool { @nodes.value_at(set).needed_by is not none }
+
+// Marks a set as needed, along with all that it waits on, and brings back their candidates.
+fn Search.need(edit self, first: SetId, waiter: SetId) {
+  var stack: List<(SetId, SetId)> = [(first, waiter)]
+  while stack.pop() is some((set, needed_by)) {
+    if @status(set) is not :open or @is_needed(set) { continue }
+    edit node = @nodes.value_at(set)
+    node.needed_by = needed_by
+    for next in node.awaited { stack.push((next, set)) }
+    for candidate in replace(edit node.set_aside, []) {
+      @candidates.push(candidate, is_more_promising)
+    }
+  }
+}
+
+// Unmarks a set that has just been settled, and all that was needed only for its sake.
+fn Search.release(edit self, settled: SetId) {
+  @nodes.value_at(settled).needed_by = none
+  var stack: List<SetId> = [settled], released = List<SetId>()
+  while stack.pop() is some(set) {
+    for next in copy @nodes.value_at(set).awaited {
+      if @nodes.value_at(next).needed_by != set { continue }
+      @nodes.value_at(next).needed_by = none
+      stack.push(next)
+      released.push(next)
+    }
+  }
+
+  // Some of those may be needed by another way. The attempts of settled sets are dropped, or a set
+  // that thousands have waited on in turn would go through them all each time.
+  for set in released {
+    var waiting = replace(edit @nodes.value_at(set).waiting, [])
+    waiting.retain(attempt => @status(attempt.set) is :open)
+    if waiting.first_where(attempt => @is_needed(attempt.set)) is some(attempt) {
+      @need(set, waiter: attempt.set)
+    }
+
+    @nodes.value_at(set).waiting = waiting
+  }
+}
 
 // Records the dead ends that have come to light, and abandons every set that contains one.
 fn Search.sweep(edit self) {
@@ -245,6 +312,10 @@ fn Search.sweep(edit self) {
 fn Search.sets_with_hope(self) -> List<Bool> {
   var has_hope = List.filled(@nodes.size, false)
   var stack = @candidates.unordered().map(candidate => candidate.set)
+  for set in 0..@nodes.size {
+    if not @nodes.value_at(set).set_aside.is_empty() { stack.push(set) }
+  }
+
   while stack.pop() is some(set) {
     if has_hope[set] or @status(set) is not :open { continue }
     has_hope[set] = true

@@ -100,3 +100,26 @@ test "one state with many actions costs little, wherever it's listed and whateve
     :unresolved(states) => expect not has_plan and states.size == 2 and states.has((busy, 0))
   }
 }
+
+test "a wrong turn costs little even if thousands of branches take it" {
+  // Each fault has two repairs. The one that looks better leaves the same two states for them all,
+  // and those need a reboot, which makes things worse.
+  (read_code, reboot, reset) = (-1, -2, -3)
+  count = 10_000
+  var world = World<Int, Int, Int>.new([recovered])
+  for state in [-2, -3] {
+    world.add(state - 10, from: state, to: recovered, seen: 0)
+    for to in [-7, -8, -9, -10] { world.add(reboot, from: state, to, seen: 0) }
+  }
+
+  for state in -10..=-4 { world.add(reset, from: state, to: recovered, seen: 0) }
+  for fault in 0..count {
+    world.add(read_code, from: fault, to: fault, seen: fault)
+    for to in [-2, -3] { world.add(count + fault, from: fault, to, seen: 0) }
+    for to in [-4, -5, -6] { world.add(fault, from: fault, to, seen: 0) }
+  }
+
+  starts = List.filled_by(count, fault => fault)
+  answer = tasks.isolated(limits: time_limit, () => world.solve(starts))
+  expect answer is :plan(plan) and plan.depth() == 3
+}
