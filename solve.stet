@@ -49,6 +49,7 @@ pub fn World.solve(
   claim Search.new.calls.size <= 1
   claim before Search.new(_, limit) { limit == max_sets }
   claim if fails and not starts.is_empty() { fails :too_many_sets(met) and max_sets == met }
+  claim if fails and not starts.is_empty() { Search.find_plan failed _ }
 
   if starts.is_empty() { fail :no_starts }
   var numbering = Numbering<State, Action, Observation> { states: Set.of(starts) }
