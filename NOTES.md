@@ -8,6 +8,15 @@
   one if any member were left out.
 - **Does "try again until it works" count as a plan?** We say no. The bad outcome could come every
   time, and the spec asks for finitely many steps under every outcome.
+- **Should `solve` have a limit by default?** It has none, so it never gives up on a world that it
+  could solve, but it may run out of time or memory on one of 50 states. A default `max_sets` would
+  make that a failure, and would refuse some large worlds that are solved today.
+- **Should a caller be told that narrowing was cut short?** Today they aren't: if `max_sets` runs
+  out, `:unresolved` may have starts that aren't to blame, and looks the same as ever. A case of its
+  own would say so, and every caller would have to match it.
+- **Should `find_flaw` refuse an empty list of starts, as `solve` does?** Today it finds no flaw, so
+  any plan passes if the list was left empty by mistake. To refuse it, `find_flaw` would have to be
+  able to fail.
 
 ## Rules that must always hold
 1. If I follow a plan, I end at a goal, whichever listed state I started in and whichever listed

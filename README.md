@@ -37,7 +37,7 @@ fn perform(action: Str) -> Text { if action == "look" { "amber" } else { "green"
 3: done
 ```
 
-States, actions and observations can be of any types that can be a Map's keys. demo/main.stet uses variants, and shows both kinds of answer.
+States, actions and observations can be of any types that can be a Map's keys and that borrow nothing, so use Text and not Str. demo/main.stet uses variants, and shows both kinds of answer.
 
 | Call | What it does |
 |-|-|
@@ -57,7 +57,9 @@ States, actions and observations can be of any types that can be a Map's keys. d
 ## Speed
 The search tries small sets near the goal first, and gives up on any set that contains one with no plan. Bisecting 1,000 faults with 999 tests takes under a second, as does finding that one missing test makes it impossible. A machine with 16 parts, in any of 65,536 states, takes about 3 seconds. test/large.stet has these and others.
 
-In the worst case, time and memory are exponential in the number of states. The slowest of 300 random worlds of 100 states took 3 seconds with a `max_sets` of 100,000, and 3 minutes with 1,000,000. So set that limit if you don't control the world.
+In the worst case, time and memory are exponential in the number of states. That can happen even if there's a two-step plan, when its first step leaves more doubt than millions of useless moves do. So set `max_sets` if you don't control the world.
+
+That limit isn't one on time or memory. Each set may cost as much as all the outcomes of its states, and time can grow with the square of the limit: on hard random worlds of 100 states, 25,000 sets took a quarter of a second and 100,000 took 4 seconds. For a limit on time or memory, call `solve` inside `tasks.isolated`.
 
 ## What's proved
 The search's answers aren't proved right. **Each is checked on every call,** against the world as you listed it, and `solve` panics sooner than return one that fails. What's proved is that those checks are enough:
@@ -78,6 +80,7 @@ The code is generic, and each proof is checked for particular types: Int, Text o
 - That the search ends, and with an answer that passes its check. It's compared with a model that tries every set of states, on over a thousand small worlds.
 - That unresolved starts are narrowed as far as they can be, and keep their order, in groups of up to 50.
 - That a limit which is just enough gets an answer, that narrowing uses what's left of it, and that a larger limit never gives a worse answer.
+- That the search does no more work on a branch once it's settled, and that a long plan or a state with very many actions doesn't take undue memory or time.
 - That listing a start or an outcome twice changes nothing.
 - That the script in proved.stet notices when it fails.
 - The text of plans and errors, and how short the plans in test/large.stet are.
