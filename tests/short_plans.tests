@@ -2,6 +2,8 @@
 // starts, however tempting the wrong turns are.
 
 import lookfirst { World }
+import random
+import ./puzzles { Puzzle, members, random_puzzle, world_of }
 
 type Named = World<Text, Text, Text>
 
@@ -65,4 +67,121 @@ test "a plan is found though each of its branches has a wrong turn" {
   }
 
   expect world.solve(["s"], max_sets: 2000) is :plan(plan) and plan.depth() == 3
+}
+
+// Returns the sets that may follow each action that's allowed in all of these states. This and the
+// next two are a slow model of the rule, and use nothing of the search's.
+fn choices(world: Named, states: [Text]) -> List<List<List<Text>>> {
+  moves = world.moves.get(states[0]) else return []
+  var found = List<List<List<Text>>>()
+  for action, _ in moves {
+    if states.any(state => world.outcomes(state, action).is_empty()) { continue }
+    var after = Map<Text, Set<Text>>()
+    for state in states {
+      for outcome in world.outcomes(state, action) {
+        after.get_or_insert(outcome.seen, Set()).add(outcome.state)
+      }
+    }
+
+    found.push(after.map((_, set) => set.keys().sorted()))
+  }
+
+  found
+}
+
+fn has_plan_within(world: Named, states: [Text], depth: Int) -> Bool {
+  if states.all(state => world.is_goal(state)) { return true }
+  depth > 0
+    and choices(world, states)
+      .any(sets => sets.all(next => has_plan_within(world, next, depth - 1)))
+}
+
+fn count_sets_within(world: Named, start: Text, depth: Int) -> Size {
+  var sets = Set<List<Text>>.of([[start]])
+  for _ in 0..depth {
+    for states in sets.keys() {
+      for after in choices(world, states) { sets.extend(after) }
+    }
+  }
+
+  sets.size
+}
+
+// Adds a way from "s" to the goal through a puzzle, whose every state has 12 copies that look
+// alike.
+fn add_puzzle(edit world: Named, puzzle: Puzzle, starts: [Int]) {
+  for n in 0..12 {
+    for start in starts {
+      world.add("reboot", from: "s", to: "p{start}.{n}", seen: "-")
+    }
+
+    for rule in puzzle.rules {
+      world.add("{rule.action}", "p{rule.from}.{n}", "p{rule.to}.{n}", "{rule.seen}")
+    }
+
+    for goal in members(puzzle.goals) { world.add("reset", "p{goal}.{n}", to: "ok", seen: "-") }
+  }
+}
+
+// Adds a wrong turn from "s" through `length` sets of `width` states. One more action then leads to
+// any of 11,175 pairs, which look easy and have no plan.
+fn add_wide_turn(edit world: Named, length: Int, width: Int) {
+  for lane in 0..width {
+    var state: Text = "s"
+    for at in 0..length {
+      world.add("walk", from: state, to: "w{lane}.{at}", seen: "-")
+      state = "w{lane}.{at}"
+    }
+
+    world.add("scatter", from: state, to: "x0", seen: "0 1")
+  }
+
+  for high in 0..150 {
+    world.add("mend{high}", from: "x{high}", to: "ok", seen: "-")
+    for low in 0..high {
+      for n in [low, high] {
+        world.add("scatter", "w0.{length - 1}", "x{n}", "{low} {high}")
+      }
+    }
+  }
+}
+
+test "a random plan among wrong turns is found within the sets that its depth allows" {
+  set_time_limit(120s)
+  var rng = random.new(12), long_searches = 0, deep_plans = 0
+  for _ in 0..300 {
+    puzzle = random_puzzle(edit rng)
+    starts = members(1 + rng.below((1 << puzzle.state_count) - 1))
+    if world_of(puzzle).solve(starts) is not :plan(_) { continue }
+    tweakable = members(rng.below(1 << puzzle.state_count))
+      .flat_map(state => List.filled_by(12, n => "p{state}.{n}"))
+    var world = tempting_world(if rng.below(4) == 0 { tweakable } else { tweakable + ["s"] })
+    add_puzzle(edit world, puzzle, starts)
+    var depth = 0
+    while not has_plan_within(world, ["s"], depth) { depth += 1 }
+
+    // The pairs are just too far away to count. The way to them looks either best or worst of all.
+    if rng.below(2) == 0 {
+      add_wide_turn(edit world, length: depth, width: [1, 100][rng.below(2)])
+    }
+
+    max_sets = 1000 + 100 * count_sets_within(world, "s", depth)
+    :plan(plan) = world.solve(["s"], max_sets) else panic("the model found a plan")
+    expect world.solve(["s"]) is :plan(unlimited) and "{unlimited}" == "{plan}"
+
+    if depth >= 5 { deep_plans += 1 }
+    _ = world.solve(["s"], max_sets: 1000) catch :too_many_sets(_) { long_searches += 1 }
+  }
+
+  expect long_searches >= 100 and deep_plans >= 20
+}
+
+test "narrowing isn't held up by a wrong turn either" {
+  var world = tempting_world(["s"])
+  add_way_out(edit world, "s", "reboot", "r", "reset")
+  for from in ["t", "u"] { world.add("plug in", from, to: "ok", seen: "-") }
+
+  // It searches from s alone twice, and its other searches are small.
+  expect world.solve(["t", "u", "s"], max_sets: 2 * 1500 + 10) is :unresolved(states)
+    and states == ["u", "s"]
 }
