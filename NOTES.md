@@ -26,6 +26,8 @@
 4. What a plan tells me to do depends only on what I've observed, and it has a branch for everything
    that I could observe.
 5. I'm told that states can't be resolved only if no plan exists for them.
+6. However tempting the wrong turns are, I get a plan within 1,000 + 100 × N sets, where some plan
+   has depth d and a script could be in N different sets within d allowed actions.
 
 ## Other rules
 - The same world, listed in the same order, always gives the same answer.

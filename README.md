@@ -57,7 +57,9 @@ States, actions and observations can be of any types that can be a Map's keys an
 ## Speed
 The search tries small sets near the goal first, and gives up on any set that contains one with no plan. Bisecting 1,000 faults with 999 tests takes under a second, as does finding that one missing test makes it impossible. A machine with 16 parts, in any of 65,536 states, takes about 3 seconds. test/large.stet has these and others.
 
-In the worst case, time and memory are exponential in the number of states. That can happen even if there's a two-step plan, when its first step leaves more doubt than millions of useless moves do. So set `max_sets` if you don't control the world.
+A short plan is found however tempting the wrong turns are, because a long search also works outward from the starts. Say that some plan has depth d, and that a script could find itself in N different sets of states within d allowed actions, counting the set of starts. Then `solve` meets at most 1,000 + 100 × N sets, so a `max_sets` of that much gets a plan. It needn't be that plan, or the shortest.
+
+In the worst case, time and memory are exponential in the number of states, since N may be, or there may be no plan. So set `max_sets` if you don't control the world.
 
 That limit isn't one on time or memory. Each set may cost as much as all the outcomes of its states, and time can grow with the square of the limit: on hard random worlds of 100 states, 25,000 sets took a quarter of a second and 100,000 took 4 seconds. For a limit on time or memory, call `solve` inside `tasks.isolated`.
 
@@ -78,6 +80,7 @@ The code is generic, and each proof is checked for particular types: Int, Text o
 
 ## What's only tested
 - That the search ends, and with an answer that passes its check. It's compared with a model that tries every set of states, on over a thousand small worlds.
+- That a plan is found within 1,000 + 100 × N sets. A model works out d and N for over a hundred random worlds with wrong turns.
 - That unresolved starts are narrowed as far as they can be, and keep their order, in groups of up to 50.
 - That a limit which is just enough gets an answer, that narrowing uses what's left of it, and that a larger limit never gives a worse answer.
 - That the search does no more work on a branch once it's settled, and that a long plan or a state with very many actions doesn't take undue memory or time.

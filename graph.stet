@@ -65,6 +65,11 @@ fn distances_to_goal(is_goal: [Bool], arrows: [List<Arrow>]) -> List<Int?> {
 
 pub fn Graph.are_goals(self, states: [StateId]) -> Bool { states.all(state => @is_goal[state]) }
 
+// No plan for these states has a smaller depth than this.
+pub fn Graph.least_depth(self, states: [StateId]) -> Int {
+  states.filter_map(state => @distances[state]).max() else 0
+}
+
 // Returns, in order, the actions of the state that has fewest. No other is allowed in all of them.
 pub fn Graph.actions_to_try(self, states: [StateId]) -> List<ActionId> {
   state = states.min_by(state => @action_counts[state]) else panic("a set has a state")

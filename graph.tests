@@ -18,6 +18,7 @@ test "a state's distance is by its best action's worst outcome" {
   expect sample().distances == [some(0), some(1), some(2), none, none]
   expect sample().difficulty([0, 1, 2]) == (2, 3)
   expect sample().difficulty([1, 4]) is none
+  expect sample().least_depth([0, 1, 2]) == 2
 }
 
 test "an action splits a set by what is seen, and states that meet count once" {

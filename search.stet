@@ -10,6 +10,10 @@
 //
 // Now and then the search looks for sets that have nothing left to try. Those are dead ends, and so
 // is every set that contains one. Without that, a "no" would need a visit to every reachable set.
+//
+// A search that goes on for long is joined by a breadth-first one, which is in survey.stet.
+
+part survey
 
 import ./dead_ends { DeadEnds }
 import ./graph { ActionId, Difficulty, Graph, ObservationId, StateId }
@@ -19,13 +23,17 @@ pub data Choice { action: ActionId, branches: List<(ObservationId, Size)> }
 
 type SetId = Size
 
+const root: SetId = 0
+
 // A solved set has the position of its step in `Search.steps`.
 type Status = unexplored | open | solved(Size) | hopeless
 
 type Node {
+  depth: Size,  // How many actions led to it when it was first met.
   status: Status = :unexplored,
-  waiting: List<Attempt> = [],  // The attempts that are waiting on it.
-  awaited: List<SetId> = [],    // The sets that its own attempts have waited on.
+  waiting: List<Attempt> = [],   // The attempts that are waiting on it.
+  awaited: List<SetId> = [],     // The sets that its own attempts have waited on.
+  watching: List<Attempt> = [],  // The survey's attempts wait here, and don't make it needed.
 
   // If it's needed, one of the needed sets that wait on it. Following these leads to the root,
   // which has itself, so sets that only wait on each other aren't needed.
@@ -41,7 +49,8 @@ type Attempt {
   set: SetId,
   action: ActionId,
   branches: List<(ObservationId, SetId)>,
-  solved_count: Size,
+  solved_count: Size = 0,
+  is_survey: Bool,
 }
 
 pub type Search {
@@ -52,6 +61,7 @@ pub type Search {
   nodes: Map<List<StateId>, Node> = Map(),  // A SetId is a position in this.
   candidates: Heap<Candidate> = Heap(),
   resumed: Deque<Attempt> = Deque(),  // The branch that each was waiting on has been solved.
+  survey: Survey = Survey {},
 
   // How many more actions to weigh or try before the next sweep. A sweep visits every set and every
   // candidate, so this is set in proportion to those.
@@ -93,8 +103,9 @@ pub fn Search.find_plan(edit self, states: [StateId]) -> List<Choice?>? fails Ou
   @candidates.clear()
   @resumed.clear()
   @steps.clear()
+  @survey = Survey { least_depth: @graph.least_depth(states) }
 
-  root = @intern(states)
+  _ = @intern(states, depth: 0)
   @explore(root)
   @need(root, waiter: root)
   @work_until_sweep = 0
@@ -145,16 +156,22 @@ fn is_more_promising(a: Candidate, b: Candidate) -> Bool {
   (a.difficulty, a.set, a.action) < (b.difficulty, b.set, b.action)
 }
 
-fn Search.intern(edit self, states: [StateId]) -> SetId {
+fn Search.intern(edit self, states: [StateId], depth: Size) -> SetId {
   claim fails == (@max_sets == old @sets_met and not (old @nodes).has(states))
 
   if @nodes.position(states) is some(set) { return set }
   if @max_sets == @sets_met { fail OutOfSets {} }
   @sets_met += 1
-  @nodes.position_or_insert(states, Node {})
+  set = @nodes.position_or_insert(states, Node { depth })
+  if depth <= @survey.least_depth { @survey.near.add(set) }
+  set
 }
 
 fn Search.status(self, set: SetId) -> Status { @nodes.value_at(set).status }
+
+fn Search.is_settled(self, set: SetId) -> Bool { @status(set) is :solved(_) | :hopeless }
+
+fn Search.depth(self, set: SetId) -> Size { @nodes.value_at(set).depth }
 
 // Settles a new set if that takes no action, and otherwise lists the actions that are worth trying.
 fn Search.explore(edit self, set: SetId) {
@@ -193,15 +210,23 @@ fn Search.attempt(edit self, candidate: Candidate) {
   // The hardest branch goes first, since it's the likeliest to make the others needless.
   branches.sort_by(branch => @graph.difficulty(branch.states) else panic("a candidate can help"))
   branches.reverse()
-  sets = branches.map(branch => (branch.seen, @intern(branch.states)))
-  @advance(Attempt { set, action, branches: sets, solved_count: 0 })
+
+  // One action may have any number of branches, so the survey has to keep up with each.
+  var sets = List<(ObservationId, SetId)>()
+  for branch in branches {
+    @catch_up_survey()
+    if @is_settled(root) { return }
+    sets.push((branch.seen, @intern(branch.states, depth: @depth(set) + 1)))
+  }
+
+  @advance(Attempt { set, action, branches: sets, is_survey: false })
 }
 
 // Has an attempt wait on its next unsolved branch, or solves its set if there's no such branch.
 fn Search.advance(edit self, take attempt: Attempt) {
-  if @status(attempt.set) is not :open { return }
+  if @is_settled(attempt.set) { return }
   while attempt.branches.get(attempt.solved_count) is some((_, next)) {
-    if @status(next) is :unexplored { @explore(next) }
+    if @status(next) is :unexplored and not attempt.is_survey { @explore(next) }
     if @status(next) is not :solved(_) { return @wait_on(next, attempt) }
     attempt.solved_count += 1
   }
@@ -221,6 +246,7 @@ fn Search.advance(edit self, take attempt: Attempt) {
 }
 
 fn Search.wait_on(edit self, next: SetId, take attempt: Attempt) {
+  if attempt.is_survey { return @nodes.value_at(next).watching.push(attempt) }
   @nodes.value_at(attempt.set).awaited.push(next)
   if @is_needed(attempt.set) { @need(next, waiter: attempt.set) }
   @nodes.value_at(next).waiting.push(attempt)
@@ -239,6 +265,7 @@ fn Search.solve(edit self, set: SetId, step: Size) {
   edit node = @nodes.value_at(set)
   node.status = :solved(step)
   for attempt in replace(edit node.waiting, []) { @resumed.push_back(attempt) }
+  for attempt in replace(edit node.watching, []) { @resumed.push_back(attempt) }
   @release(set)
 }
 
