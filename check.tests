@@ -45,3 +45,18 @@ test "a step that two branches share has to work for both" {
   expect flaw_in([look, act("reset", [("beep", 2)]), :done])
     == Flaw { step: 1, state: "ready", reason: :not_allowed }
 }
+
+test "a check with no starts is refused, whatever the plan" {
+  world = World<Text, Text, Text>.new(["ok"])
+  steps: List<Step<Text, Text>> = if each(true, false) { [:done] } else { [act("wipe", [("-", 1)]), :done] }
+  plan = try Plan.of(steps)
+  expect world.find_flaw([], plan) fails :no_starts
+  _ = world.find_flaw([], plan) catch e { expect "{e}" == "there are no starting states" }
+}
+
+test "one start is enough for a check" {
+  world = World<Text, Text, Text>.new(["ok"])
+  plan = try Plan<Text, Text>.of([:done])
+  expect world.find_flaw(["ok"], plan) is none
+  expect world.find_flaw(["a"], plan) == Flaw { step: 0, state: "a", reason: :not_a_goal }
+}
