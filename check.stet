@@ -85,6 +85,11 @@ pub fn World.find_flaw(
 ) -> Flaw<State, Observation>? {
   claim (result is none) == every start in starts { @works_from(plan, 0, start) }
 
+  // No plan passes just because there was nothing to check.
+  claim if result is none {
+    any start in starts { @works_from(plan, 0, start) }
+  }
+
   // The flaw that it names can really happen.
   claim if result is some(flaw) {
     @may_come_to(starts, plan, flaw.step, flaw.state)
