@@ -14,9 +14,6 @@
 - **Should a caller be told that narrowing was cut short?** Today they aren't: if `max_sets` runs
   out, `:unresolved` may have starts that aren't to blame, and looks the same as ever. A case of its
   own would say so, and every caller would have to match it.
-- **Should `find_flaw` refuse an empty list of starts, as `solve` does?** Today it finds no flaw, so
-  any plan passes if the list was left empty by mistake. To refuse it, `find_flaw` would have to be
-  able to fail.
 
 ## Rules that must always hold
 1. If I follow a plan, I end at a goal, whichever listed state I started in and whichever listed
@@ -28,6 +25,7 @@
 5. I'm told that states can't be resolved only if no plan exists for them.
 6. However tempting the wrong turns are, I get a plan within 1,000 + 100 × N sets, where some plan
    has depth d and a script could be in N different sets within d allowed actions.
+7. If `find_flaw` finds no flaw, there was at least one start, and the plan works from every start.
 
 ## Other rules
 - The same world, listed in the same order, always gives the same answer.

@@ -48,7 +48,7 @@ States, actions and observations can be of any types that can be a Map's keys an
 | `plan.start()` | Returns a run. `run.action()` is what to do now, or none at the end. `run.observe(seen)` moves on, and fails with `Unexpected` if the plan has no branch for that. |
 | `plan.steps`, `Plan.of(steps)` | Give a plan as plain data, and make one from it. |
 | `plan.depth()` | Returns the number of actions on its longest path. |
-| `world.find_flaw(starts, plan)` | Checks any plan, such as an old one against a changed world. It returns a step and a state where the plan goes wrong, or none. |
+| `world.find_flaw(starts, plan)` | Checks any plan, such as an old one against a changed world. It returns a step and a state where the plan goes wrong, or none. It fails with `:no_starts` if the list is empty. |
 
 - A plan ends only when every state that's still possible is a goal. It never loops, so "retry until it works" isn't a plan.
 - `:unresolved` has only the starts that are to blame: leave out any one of them, and the rest have a plan. Other starts may have troubles of their own. If `max_sets` runs out while they're being narrowed down, you may get more than that.
@@ -69,7 +69,7 @@ The search's answers aren't proved right. **Each is checked on every call,** aga
 - If the answer is `:unresolved`, its states are among the starts, and no plan at all works from all of them.
 
 These are proved outright:
-- `find_flaw` returns none exactly when the plan works from every start. A flaw that it names can really happen: some start can lead to that step in that state, and the plan goes wrong there for that reason.
+- `find_flaw` fails exactly when there are no starts. Otherwise it returns none exactly when the plan works from every start. A flaw that it names can really happen: some start can lead to that step in that state, and the plan goes wrong there for that reason.
 - `plan.depth()` is the number of actions on the longest path. It and `find_flaw` always end, and never panic.
 - A run starts at step 0, gives its step's action, and takes the branch for what it observes. If there's no such branch, it stays where it is, and its error names that step.
 - `Plan.of` accepts exactly the lists that have a step, and whose branches all lead to a later one.

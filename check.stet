@@ -77,27 +77,33 @@ pub spec fn World.goes_wrong(
 }
 
 // Returns a way that the plan can go wrong, or none if it works from every one of the starts. Use
-// it on a plan that was written by hand, or made before the world changed.
+// it on a plan that was written by hand, or made before the world changed. It fails with
+// `:no_starts` if there are none.
 pub fn World.find_flaw(
   self,
   starts: [State],
   plan: Plan<Action, Observation>,
-) -> Flaw<State, Observation>? {
-  claim (result is none) == every start in starts { @works_from(plan, 0, start) }
+) -> Flaw<State, Observation>? fails SolveError {
+  claim if starts.is_empty() { fails :no_starts } else { succeeds }
+  claim if succeeds {
+    (result is none) == every start in starts { @works_from(plan, 0, start) }
+  }
 
   // No plan passes just because there was nothing to check.
-  claim if result is none {
+  claim if succeeds and result is none {
     any start in starts { @works_from(plan, 0, start) }
   }
 
   // The flaw that it names can really happen.
-  claim if result is some(flaw) {
+  claim if succeeds and result is some(flaw) {
     @may_come_to(starts, plan, flaw.step, flaw.state)
       and @goes_wrong(plan, flaw.step, flaw.state, flaw.reason)
   }
 
   claim terminates
   claim never panics
+
+  if starts.is_empty() { fail :no_starts }
 
   // The states that the world may be in at each step. Branches only lead forward, so a step's set
   // is complete by the time that the loop comes to it.

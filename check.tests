@@ -48,7 +48,12 @@ test "a step that two branches share has to work for both" {
 
 test "a check with no starts is refused, whatever the plan" {
   world = World<Text, Text, Text>.new(["ok"])
-  steps: List<Step<Text, Text>> = if each(true, false) { [:done] } else { [act("wipe", [("-", 1)]), :done] }
+  steps: List<Step<Text, Text>> = if each(true, false) {
+    [:done]
+  } else {
+    [act("wipe", [("-", 1)]), :done]
+  }
+
   plan = try Plan.of(steps)
   expect world.find_flaw([], plan) fails :no_starts
   _ = world.find_flaw([], plan) catch e { expect "{e}" == "there are no starting states" }

@@ -66,7 +66,12 @@ test "a flaw in a plan that was written at random is one that can happen" {
   for _ in 0..2000 {
     puzzle = random_puzzle(edit rng)
     starts = members(rng.below(1 << puzzle.state_count))
-    _ = expect_real_flaw(puzzle, starts, random_plan(edit rng))
+    plan = random_plan(edit rng)
+    if starts.is_empty() {
+      expect world_of(puzzle).find_flaw(starts, plan) fails :no_starts
+    } else {
+      _ = expect_real_flaw(puzzle, starts, plan)
+    }
   }
 }
 
