@@ -94,9 +94,21 @@ test "a search that needs more than max_sets fails, and doesn't say that there's
   expect "{SolveError.too_many_sets(2)}" == "no answer was found within max_sets, which is 2"
 }
 
-test "reaching max_sets while narrowing still gives states that have no plan" {
+test "reaching max_sets while narrowing gives states that have no plan, and doesn't blame them all" {
   world = world_of(["x a ok -", "x b ok -", "y c ok -"])
-  expect world.solve(["a", "b", "c"], max_sets: 1) is :unresolved(states)
-    and states == ["a", "b", "c"]
-  expect world.solve(["a", "b", "c"]) is :unresolved(states) and states == ["b", "c"]
+  starts: List<Text> = ["a", "b", "c"]
+  expect world.solve(starts, max_sets: 0) fails :too_many_sets(0)
+  expect world.solve(starts, max_sets: 1) is :unresolved_among(states) and states == starts
+  expect world.solve(starts, max_sets: 100) is :unresolved(states) and states == ["b", "c"]
+  expect world.solve(starts) is :unresolved(states) and states == ["b", "c"]
+
+  var limit = 1
+  while world.solve(starts, limit) is :unresolved_among(_) { limit += 1 }
+  for larger in limit..=100 { expect world.solve(starts, larger) is :unresolved(_) }
+}
+
+test "a group of one is fully narrowed, even with no sets to spare" {
+  world = world_of(["x a ok -", "x b ok -", "y c ok -"])
+  expect world.solve(["a", "brick", "b"], max_sets: 1) is :unresolved(states)
+    and states == ["brick"]
 }
