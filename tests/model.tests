@@ -44,6 +44,20 @@ fn expect_recovery(puzzle: Puzzle, run: Run<Int, Int>, state: Int) {
   }
 }
 
+// The states have to be starts, in order and without repeats, that have no plan.
+fn expect_stuck(solvable: [Bool], starts: Int, states: [Int]) {
+  stuck = states.sum(state => 1 << state)
+  expect members(stuck) == states and (stuck & ~starts) == 0
+  expect not solvable[stuck]
+}
+
+// They also have to have a plan once any one of them is left out.
+fn expect_all_to_blame(solvable: [Bool], starts: Int, states: [Int]) {
+  expect_stuck(solvable, starts, states)
+  stuck = states.sum(state => 1 << state)
+  for state in states { expect solvable[stuck - (1 << state)] }
+}
+
 // Tries every set of starts, and returns how many of them needed a plan of several actions.
 fn expect_agreement(puzzle: Puzzle) -> Int {
   world = world_of(puzzle)
@@ -56,12 +70,7 @@ fn expect_agreement(puzzle: Puzzle) -> Int {
         for start in members(starts) { expect_recovery(puzzle, plan.start(), start) }
         if plan.depth() > 2 { long_plans += 1 }
       }
-      :unresolved(states) => {
-        stuck = states.sum(state => 1 << state)
-        expect members(stuck) == states and (stuck & ~starts) == 0
-        expect not solvable[stuck]
-        for state in states { expect solvable[stuck - (1 << state)] }
-      }
+      :unresolved(states) => expect_all_to_blame(solvable, starts, states)
     }
   }
 
@@ -88,7 +97,7 @@ test "whatever max_sets is, an answer agrees with the model" {
       answer = world.solve(members(starts), max_sets) catch :too_many_sets(_) { continue }
       match answer {
         :plan(_) => expect solvable[starts]
-        :unresolved(states) => expect not solvable[states.sum(state => 1 << state)]
+        :unresolved(states) => expect_all_to_blame(solvable, starts, states)
       }
     }
   }
