@@ -11,9 +11,6 @@
 - **Should `solve` have a limit by default?** It has none, so it never gives up on a world that it
   could solve, but it may run out of time or memory on one of 50 states. A default `max_sets` would
   make that a failure, and would refuse some large worlds that are solved today.
-- **Should a caller be told that narrowing was cut short?** Today they aren't: if `max_sets` runs
-  out, `:unresolved` may have starts that aren't to blame, and looks the same as ever. A case of its
-  own would say so, and every caller would have to match it.
 
 ## Rules that must always hold
 1. If I follow a plan, I end at a goal, whichever listed state I started in and whichever listed
@@ -26,11 +23,15 @@
 6. However tempting the wrong turns are, I get a plan within 1,000 + 100 × N sets, where some plan
    has depth d and a script could be in N different sets within d allowed actions.
 7. If `find_flaw` finds no flaw, there was at least one start, and the plan works from every start.
+8. Whatever the limit, if I leave any one state out of an `:unresolved` group of two or more, the
+   rest have a plan.
 
 ## Other rules
 - The same world, listed in the same order, always gives the same answer.
 - A start or an outcome that's listed twice counts once.
-- Unresolved states come in the order that the starts were given.
+- The states of `:unresolved` and `:unresolved_among` come in the order that the starts were given.
+- A group that happens to be minimal is still `:unresolved_among` if the limit ran out before that
+  was shown.
 - A state with no actions needs no declaring, so a misspelled one is just a state with no way out.
 - A plan may leave a goal state and come back, if it can't yet know that it's there.
 - A run that refuses an observation stays at its step. A run that's done refuses every observation.

@@ -24,6 +24,9 @@ fn main() {
       while run.action() is some(action) { run.observe(perform(action)) }
     }
     :unresolved(states) => Console.print("no one plan covers {states}")
+
+    // This comes only if you set max_sets.
+    :unresolved_among(states) => Console.print("the trouble is somewhere among {states}")
   }
 }
 
@@ -37,21 +40,22 @@ fn perform(action: Str) -> Text { if action == "look" { "amber" } else { "green"
 3: done
 ```
 
-States, actions and observations can be of any types that can be a Map's keys and that borrow nothing, so use Text and not Str. demo/main.stet uses variants, and shows both kinds of answer.
+States, actions and observations can be of any types that can be a Map's keys and that borrow nothing, so use Text and not Str. demo/main.stet uses variants, and shows a world with a plan and one without.
 
 | Call | What it does |
 |-|-|
 | `World.new(goals)` | Makes a world in which nothing is allowed yet. |
 | `world.add(action, from, to, seen)` | Lists one outcome. An action is allowed in just those states where it has one. If an action shows nothing, give all its outcomes the same `seen`. |
 | `world.solve(starts)` | Returns `:plan(plan)` or `:unresolved(states)`. It fails with `:no_starts` if the list is empty. |
-| `world.solve(starts, max_sets: n)` | The same, but fails with `:too_many_sets(n)` if it has met n sets of states and needs more to decide. |
+| `world.solve(starts, max_sets: n)` | The same, but fails with `:too_many_sets(n)` if it has met n sets of states and needs more to decide. If it has shown that there's no plan, and runs out while narrowing the starts, it returns `:unresolved_among(states)`. |
 | `plan.start()` | Returns a run. `run.action()` is what to do now, or none at the end. `run.observe(seen)` moves on, and fails with `Unexpected` if the plan has no branch for that. |
 | `plan.steps`, `Plan.of(steps)` | Give a plan as plain data, and make one from it. |
 | `plan.depth()` | Returns the number of actions on its longest path. |
 | `world.find_flaw(starts, plan)` | Checks any plan, such as an old one against a changed world. It returns a step and a state where the plan goes wrong, or none. It fails with `:no_starts` if the list is empty. |
 
 - A plan ends only when every state that's still possible is a goal. It never loops, so "retry until it works" isn't a plan.
-- `:unresolved` has only the starts that are to blame: leave out any one of them, and the rest have a plan. Other starts may have troubles of their own. If `max_sets` runs out while they're being narrowed down, you may get more than that.
+- `:unresolved` has only the starts that are to blame: leave out any one of them, and the rest have a plan. Other starts may have troubles of their own.
+- `:unresolved_among` has two or more starts that no plan covers, but some may not be to blame, and a larger `max_sets` would tell.
 - Plans tend to be short, but aren't always the shortest.
 
 ## Speed
@@ -66,7 +70,7 @@ That limit isn't one on time or memory. Each set may cost as much as all the out
 ## What's proved
 The search's answers aren't proved right. **Each is checked on every call,** against the world as you listed it, and `solve` panics sooner than return one that fails. What's proved is that those checks are enough:
 - A script that follows a returned plan ends at a goal, from every listed start and under every listed outcome. It takes at most `plan.depth()` actions, takes only allowed ones, and has a branch for all that it can see (proved.stet).
-- If the answer is `:unresolved`, its states are among the starts, and no plan at all works from all of them.
+- If the answer is `:unresolved` or `:unresolved_among`, its states are among the starts, and no plan at all works from all of them.
 
 These are proved outright:
 - `find_flaw` fails exactly when there are no starts. Otherwise it returns none exactly when the plan works from every start. A flaw that it names can really happen: some start can lead to that step in that state, and the plan goes wrong there for that reason.
@@ -74,6 +78,7 @@ These are proved outright:
 - A run starts at step 0, gives its step's action, and takes the branch for what it observes. If there's no such branch, it stays where it is, and its error names that step.
 - `Plan.of` accepts exactly the lists that have a step, and whose branches all lead to a later one.
 - The search's count of the sets that it has met never passes `max_sets`, narrowing included, and never goes down. `solve` fails with `:too_many_sets` only when that count has reached `max_sets`. The count is of the sets that the search keeps in its table, and not those that it only weighs, so it doesn't bound time or memory.
+- The answer is `:unresolved_among` exactly when one of narrowing's searches ran out of sets. That never happens with no `max_sets`, or for a group of one.
 - A world's goals are those that it was made with. `add` records the outcome that it's given, and changes no other outcome or goal.
 
 The code is generic, and each proof is checked for particular types: Int, Text or the demo's variants. Two more rules are kept by the compiler. Branches depend only on what was observed, because a plan and a run hold no states. And the same input gives the same answer, because `solve` may use no port, such as a clock.
@@ -81,7 +86,7 @@ The code is generic, and each proof is checked for particular types: Int, Text o
 ## What's only tested
 - That the search ends, and with an answer that passes its check. It's compared with a model that tries every set of states, on over a thousand small worlds.
 - That a plan is found within 1,000 + 100 × N sets. A model works out d and N for over a hundred random worlds with wrong turns.
-- That unresolved starts are narrowed as far as they can be, and keep their order, in groups of up to 50.
+- That `:unresolved` starts are narrowed as far as they can be: at each limit in small worlds, and with no limit in groups of up to 50. Also that both kinds of group keep the order of the starts, and have no repeats.
 - That a limit which is just enough gets an answer, that narrowing uses what's left of it, and that a larger limit never gives a worse answer.
 - That the search does no more work on a branch once it's settled, and that a long plan or a state with very many actions doesn't take undue memory or time.
 - That listing a start or an outcome twice changes nothing.

@@ -61,9 +61,14 @@ pub data Explained { states: List<StateId>, setbacks: List<(ActionId, Observatio
 // Says why a recorded dead end is one. It comes first in the result, and the rest are those that
 // its setbacks refer to by position, directly or not.
 pub fn DeadEnds.explain(self, graph: Graph, dead_end: [StateId]) -> List<Explained> {
+  claim result.size > 0 and result[0].states == dead_end
+
   var found = Map<List<StateId>, ()>(), explained = List<Explained>()
   found[dead_end] = ()
   while explained.size < found.size {
+    invariant found.size > 0 and found.key_at(0) == dead_end
+    invariant explained.is_empty() or explained[0].states == dead_end
+
     states = copy found.key_at(explained.size)
     var setbacks = List<(ActionId, ObservationId, Size)>()
     for action in graph.actions_to_try(states) {

@@ -125,10 +125,15 @@ pub fn Search.find_plan(edit self, states: [StateId]) -> List<Choice?>? fails Ou
   @steps_from(step)
 }
 
+// Some states that have no plan. Unless the group is minimal, some of them may not be to blame.
+pub data Group { states: List<StateId>, is_minimal: Bool }
+
 // Takes states for which `find_plan` found none, and returns a part of them that still has no plan,
 // but would have one without any one of its members. If it runs out of sets, it returns the
-// smallest part that it has found to have no plan.
-pub fn Search.narrow(edit self, states: [StateId]) -> List<StateId> {
+// smallest part that it has found to have no plan, and doesn't call that minimal.
+pub fn Search.narrow(edit self, states: [StateId]) -> Group {
+  claim result.is_minimal or (@max_sets == @sets_met and result.states.size > 1)
+
   var kept = @dead_end_within(states)
 
   // Try leaving out halves, then quarters, and at last single states.
@@ -138,13 +143,15 @@ pub fn Search.narrow(edit self, states: [StateId]) -> List<StateId> {
     var at = 0
     while at < kept.size {
       rest = kept[..at] + kept[min(at + chunk, kept.size)..]
-      has_plan =
-        rest.is_empty() or (@find_plan(rest) catch OutOfSets(_) { return kept }) is not none
+      has_plan = (rest.is_empty() or @find_plan(rest) is not none) catch OutOfSets(_) {
+        return Group { states: kept, is_minimal: false }
+      }
+
       if has_plan { at += chunk } else { kept = @dead_end_within(rest) }
     }
   }
 
-  kept
+  Group { states: kept, is_minimal: true }
 }
 
 fn Search.dead_end_within(self, states: [StateId]) -> List<StateId> {

@@ -9,7 +9,8 @@ import ./search { Choice, OutOfSets, Search }
 
 pub type Answer<State, Action: Key + Copy + Owned, Observation: Key + Copy + Owned> =
   | plan(Plan<Action, Observation>)
-  | unresolved(List<State>)
+  | unresolved(List<State>)        // These starts have no plan, and each of them is to blame.
+  | unresolved_among(List<State>)  // They have no plan, but some may not be to blame.
 
 pub type SolveError =
   | no_starts  // Every plan would work, and a script would be told that it was already done.
@@ -30,7 +31,7 @@ SolveError is Shown {
 //
 // The search can take time and memory that are exponential in the number of states. `max_sets`
 // limits how many sets of states it may meet. If that's enough to show that there's no plan, but
-// not to finish narrowing the starts, then the answer may have more of them than it needs.
+// not to finish narrowing the starts, then the answer is `:unresolved_among`.
 pub fn World.solve(
   self,
   starts: [State],
@@ -41,8 +42,17 @@ pub fn World.solve(
     every start in starts { @works_from(plan, 0, start) }
   }
 
-  claim if succeeds and result is :unresolved(states) {
+  claim if succeeds and result is :unresolved(states) | :unresolved_among(states) {
     @has_no_plan(states) and @has_no_plan(starts) and every state in states { starts.has(state) }
+  }
+
+  // It says so whenever narrowing is cut short, which takes a limit and more than one state.
+  claim if succeeds {
+    (result is :unresolved_among(_)) == (Search.find_plan failed _)
+  }
+
+  claim if succeeds and result is :unresolved_among(states) {
+    max_sets is not none and states.size > 1
   }
 
   // All of its work is one search, with the caller's limit. It gives up only on reaching that.
@@ -64,10 +74,10 @@ pub fn World.solve(
     return :plan(plan)
   }
 
-  to_blame = search.narrow(ids)
-  trap = numbering.trap_of(search.dead_ends.explain(graph, to_blame))
+  group = search.narrow(ids)
+  trap = numbering.trap_of(search.dead_ends.explain(graph, group.states))
   if not @traps_starts(trap, starts) { panic("the search's dead ends have no way out") }
-  :unresolved(trap[0].states)
+  if group.is_minimal { :unresolved(trap[0].states) } else { :unresolved_among(trap[0].states) }
 }
 
 // A value's number is its position in one of these sets.

@@ -13,6 +13,7 @@ fn answer(lines: [Str], starts: [Text]) -> Text {
   match world_of(lines).solve(starts) {
     :plan(plan) => "{plan}"
     :unresolved(states) => "unresolved: {states.join(" ")}"
+    :unresolved_among(_) => panic("there's no limit")
   }
 }
 

@@ -60,6 +60,8 @@ fn report(world: World<State, Action, Seen>) {
       recover(world, plan, :unplugged)
     }
     :unresolved(states) => Console.print("No one plan covers {states}")
+    :unresolved_among(states) =>
+      Console.print("No one plan covers {states}, but some may not be to blame")
   }
 }
 

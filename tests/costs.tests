@@ -98,6 +98,7 @@ test "one state with many actions costs little, wherever it's listed and whateve
   match answer {
     :plan(plan) => expect has_plan and plan.depth() == length + 1
     :unresolved(states) => expect not has_plan and states.size == 2 and states.has((busy, 0))
+    :unresolved_among(_) => panic("there's no limit")
   }
 }
 

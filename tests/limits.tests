@@ -24,10 +24,12 @@ fn lanes(length: Int) -> World<Place, Text, Bool> {
   world
 }
 
-fn unresolved_lanes(length: Int, max_sets: Size) -> List<Int> {
-  :unresolved(places) = lanes(length).solve([(0, 0), (1, 0), (2, 0)], max_sets)
-    else panic("no door leads out of all three lanes")
-  places.map(((lane, _)) => lane)
+fn unresolved_lanes(length: Int, max_sets: Size) -> Text {
+  match lanes(length).solve([(0, 0), (1, 0), (2, 0)], max_sets) {
+    :plan(_) => panic("no door leads out of all three lanes")
+    :unresolved(places) => "{places.map(((lane, _)) => lane)}"
+    :unresolved_among(places) => "among {places.map(((lane, _)) => lane)}"
+  }
 }
 
 test "a plan is found with just the sets that it needs, and not with one fewer" {
@@ -40,7 +42,7 @@ test "a plan is found with just the sets that it needs, and not with one fewer" 
 
 test "a plan is ruled out with just the sets that it needs, and not with one fewer" {
   length = each(0, 1, 40, 2000)
-  expect unresolved_lanes(length, max_sets: length + 1) == [0, 1, 2]
+  expect unresolved_lanes(length, max_sets: length + 1) == "among [0, 1, 2]"
   expect unresolved_lanes(length, max_sets: length) fails :too_many_sets(limit) and limit == length
 }
 
@@ -49,8 +51,13 @@ test "narrowing has only the sets that the searches before it left" {
 
   // Lanes 0, 1 and 2 have no plan. Then 2 has one, 0 and 1 have one, and 1 and 2 have none.
   needed = (length + 1) + (length + 2) + (length + 2) + (length + 1)
-  expect unresolved_lanes(length, max_sets: needed) == [1, 2]
-  expect unresolved_lanes(length, max_sets: needed - 1) == [0, 1, 2]
+  expect unresolved_lanes(length, max_sets: needed) == "among [1, 2]"
+  expect unresolved_lanes(length, max_sets: needed - 1) == "among [0, 1, 2]"
+
+  // Both are known to be to blame once 2 has a plan, and then 1.
+  finished = needed + 2 * (length + 2)
+  expect unresolved_lanes(length, max_sets: finished) == "[1, 2]"
+  expect unresolved_lanes(length, max_sets: finished - 1) == "among [1, 2]"
 }
 
 test "each branch's set counts, but one that a search meets again counts once" {
@@ -89,9 +96,12 @@ test "as max_sets grows, the answer only gets nearer to the one with no limit, a
           break
         }
         (:unresolved(states), :unresolved(fewest)) => {
+          expect states == blamed.filter(state => states.has(state)) and states == fewest
+          break
+        }
+        (:unresolved_among(states), :unresolved(fewest)) => {
           expect states == blamed.filter(state => states.has(state))
-          if states == fewest { break }
-          if states != starts { partly_narrowed += 1 }
+          if states != starts and states != fewest { partly_narrowed += 1 }
           blamed = states
         }
         else => panic("a limit doesn't change whether there's a plan")

@@ -71,6 +71,7 @@ fn expect_agreement(puzzle: Puzzle) -> Int {
         if plan.depth() > 2 { long_plans += 1 }
       }
       :unresolved(states) => expect_all_to_blame(solvable, starts, states)
+      :unresolved_among(_) => panic("there's no limit")
     }
   }
 
@@ -98,6 +99,10 @@ test "whatever max_sets is, an answer agrees with the model" {
       match answer {
         :plan(_) => expect solvable[starts]
         :unresolved(states) => expect_all_to_blame(solvable, starts, states)
+        :unresolved_among(states) => {
+          expect_stuck(solvable, starts, states)
+          expect states.size > 1
+        }
       }
     }
   }

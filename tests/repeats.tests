@@ -7,6 +7,7 @@ fn answer(puzzle: Puzzle, starts: [Int], max_sets: Size?) -> Text {
   match (world_of(puzzle).solve(starts, max_sets) catch e { return "{e}" }) {
     :plan(plan) => "{plan}"
     :unresolved(states) => "unresolved: {states}"
+    :unresolved_among(states) => "unresolved among: {states}"
   }
 }
 
