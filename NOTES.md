@@ -1,16 +1,7 @@
 # Notes
 
 ## Open questions about the spec
-- **Is it enough to pass through a goal without knowing it?** We say no. A plan stops only when
-  every state that's still possible is a goal, since a script has to know when to stop.
-- **Which set is "a set of states it can't resolve"?** The whole list of starts would always do, and
-  would tell the user nothing. We return some of the starts: a group that has no plan, but would have
-  one if any member were left out.
-- **Does "try again until it works" count as a plan?** We say no. The bad outcome could come every
-  time, and the spec asks for finitely many steps under every outcome.
-- **Should `solve` have a limit by default?** It has none, so it never gives up on a world that it
-  could solve, but it may run out of time or memory on one of 50 states. A default `max_sets` would
-  make that a failure, and would refuse some large worlds that are solved today.
+None.
 
 ## Rules that must always hold
 1. If I follow a plan, I end at a goal, whichever listed state I started in and whichever listed
@@ -27,6 +18,12 @@
    rest have a plan.
 
 ## Other rules
+- A plan stops only when every state that's still possible is a goal. Passing through one without
+  knowing it isn't enough.
+- "Retry until it works" isn't a plan, since the bad outcome could come every time.
+- The spec's "set of states it can't resolve" is a minimal group of the starts. If `max_sets` runs
+  out while they're being narrowed, the answer is `:unresolved_among`.
+- `solve` has no limit by default, so it may run out of time or memory on a hard world.
 - The same world, listed in the same order, always gives the same answer.
 - A start or an outcome that's listed twice counts once.
 - The states of `:unresolved` and `:unresolved_among` come in the order that the starts were given.
