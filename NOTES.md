@@ -16,6 +16,13 @@ None.
 7. If `find_flaw` finds no flaw, there was at least one start, and the plan works from every start.
 8. Whatever the limit, if I leave any one state out of an `:unresolved` group of two or more, the
    rest have a plan.
+9. No run of a plan from my starts costs more than its price, and some run costs exactly that.
+10. If a plan is marked as cheapest, then wherever I've got to in it, no plan for the states that I
+    might be in has a lower price than what's left of it.
+11. `solve_cheapest` fails, or names starts that have no plan, exactly as `solve` does with that
+    limit. Otherwise I get a working plan, whose price is no higher than that of `solve`'s.
+12. A larger limit never gives a higher price or takes away the mark. With no limit, a plan is always
+    marked.
 
 ## Other rules
 - A plan stops only when every state that's still possible is a goal. Passing through one without
@@ -34,3 +41,8 @@ None.
 - A run that refuses an observation stays at its step. A run that's done refuses every observation.
 - `max_sets` covers a whole call of `solve`. Narrowing the starts searches again for each group that
   it tries, and a set counts once in each of those searches that meets it.
+- `max_sets` covers a whole call of `solve_cheapest` too. It runs the ordinary search first, and a set
+  that was met there doesn't count again.
+- Among cheapest plans, the one returned has at every point the fewest actions left at worst.
+- A cost that's out of range is refused as that, even if its action is misspelled too.
+- A cost for an observation belongs to one action, and applies in every state.
