@@ -10,7 +10,17 @@ pub data Outcome<State, Observation> { state: State, seen: Observation }
 pub type World<State: Key + Copy + Owned, Action: Key + Copy + Owned, Observation: Key + Copy + Owned> {
   pub readonly goals: Set<State>,
   pub readonly moves: Map<State, Map<Action, List<Outcome<State, Observation>>>>,
+  pub readonly costs: Map<Action, ActionCosts<Observation>>,
 }
+  // There's a place for a cost for just what has been listed, so giving one takes no search.
+  claim every action: Action {
+    every seen: Observation {
+      (@costs.get(action) is some(costs) and costs.when_seen.has(seen))
+        == any state: State { @may_show(state, action, seen) }
+    }
+  }
+
+  claim every _, costs in @costs { not costs.when_seen.is_empty() }
 
 // Makes a world that has these goals, and in which nothing is allowed yet.
 pub fn World.new(goals: [State]) -> World<State, Action, Observation> {
@@ -19,7 +29,9 @@ pub fn World.new(goals: [State]) -> World<State, Action, Observation> {
     every action: Action { result.outcomes(state, action).is_empty() }
   }
 
-  World { goals: Set.of(goals), moves: Map() }
+  claim result.costs.is_empty()
+
+  World { goals: Set.of(goals), moves: Map(), costs: Map() }
 }
 
 // Allows an action in the state `from`, and lists one of its outcomes there: it may leave the state
@@ -36,7 +48,15 @@ pub fn World.add(edit self, action: Action, from: State, to: State, seen: Observ
   claim identical(@goals, old @goals)
   claim every state: State { @is_goal(state) == (old self).is_goal(state) }
 
+  // Costs that were given earlier apply to this outcome too.
+  claim every other: Action {
+    @action_cost(other) == (old self).action_cost(other) and every shown: Observation {
+      @cost_when_seen(other, shown) == (old self).cost_when_seen(other, shown)
+    }
+  }
+
   @moves.get_or_insert(from, Map()).get_or_insert(action, []).push(Outcome { state: to, seen })
+  _ = @costs.get_or_insert(action, ActionCosts {}).when_seen.get_or_insert(seen, none)
 }
 
 pub fn World.is_goal(self, state: State) -> Bool { @goals.has(state) }
@@ -47,4 +67,9 @@ pub fn World.outcomes(self, state: State, action: Action) -> [Outcome<State, Obs
 
   actions = @moves.get(state) else return []
   actions.get(action) else []
+}
+
+// Whether an action has an outcome in this state that shows `seen`.
+pub spec fn World.may_show(self, state: State, action: Action, seen: Observation) -> Bool {
+  any outcome in @outcomes(state, action) { outcome.seen == seen }
 }
