@@ -5,7 +5,7 @@ import lookfirst { Plan, Step, World }
 import random
 import tasks { Limits }
 
-test "checking a long plan from many starts takes little memory" {
+test "checking or pricing a long plan from many starts takes little memory" {
   // Counting down far enough gets to 0 from anywhere.
   count = 1500
   var world = World<Int, Int, Int>.new([0])
@@ -17,6 +17,8 @@ test "checking a long plan from many starts takes little memory" {
 
   flaw = tasks.isolated(limits: Limits { memory: 4 << 20 }, () => world.find_flaw(starts, plan))
   expect flaw is none
+  pricing = tasks.isolated(limits: Limits { memory: 4 << 20 }, () => world.price(starts, plan))
+  expect pricing == :price(count)
 }
 
 test "a check's memory doesn't grow with the plan's length, whatever its branches and its verdict" {

@@ -2,7 +2,9 @@
 
 import lookfirst { Flaw, Plan, Step }
 import random
-import ./puzzles { Puzzle, has, members, random_puzzle, world_of }
+import ./puzzles {
+  Puzzle, cost_of, has, members, random_puzzle, random_puzzle_with_costs, world_of,
+}
 
 // Steps may be shared, never reached or without branches, and branches are listed in any order.
 fn random_plan(edit rng: random.Rng) -> Plan<Int, Int> {
@@ -96,4 +98,40 @@ test "a flaw in a plan whose world has changed is one that can happen" {
 
   // Random plans mostly fail at once, so these have to cover the rest.
   expect still_working >= 100 and late_flaws >= 50
+}
+
+// Returns the total cost of each run of a plan that has no flaw.
+fn run_costs(puzzle: Puzzle, plan: Plan<Int, Int>, step: Size, state: Int) -> List<Int> {
+  :act(action, branches) = plan.steps[step] else return [0]
+  puzzle.rules.filter(rule => rule.action == action and rule.from == state).flat_map(rule => {
+    rest = run_costs(puzzle, plan, branches[rule.seen], rule.to)
+    rest.map(total => cost_of(puzzle, action, rule.seen) + total)
+  })
+}
+
+test "from any starts, a plan has the price of its dearest run, or else its flaw" {
+  var rng = random.new(13), lower_prices = 0, flaws = 0
+  for _ in 0..500 {
+    puzzle = random_puzzle_with_costs(edit rng)
+    world = world_of(puzzle)
+    planned = members(1 + rng.below((1 << puzzle.state_count) - 1))
+    plan = if world.solve(planned) is :plan(found) { found } else { random_plan(edit rng) }
+    for set in 1..1 << puzzle.state_count {
+      starts = members(set)
+      match world.price(starts, plan) {
+        :price(price) => {
+          expect expect_real_flaw(puzzle, starts, plan) is none
+          expect price == starts.flat_map(start => run_costs(puzzle, plan, 0, start)).max()
+          lower_prices += Int(world.price(planned, plan) is :price(whole) and price < whole)
+        }
+        :flaw(flaw) => {
+          expect flaw == world.find_flaw(starts, plan)
+          flaws += 1
+        }
+      }
+    }
+  }
+
+  // A price is lower where the starts can't reach the plan's dearest branch.
+  expect lower_prices >= 200 and flaws >= 200
 }

@@ -5,8 +5,11 @@ import random
 
 pub data Rule { action: Int, from: Int, to: Int, seen: Int }
 
+// A cost that's given for an action, or for one thing that it shows.
+pub data Charge { action: Int, seen: Int?, cost: Int }
+
 // States are numbered from 0, and a set of them is a number with one bit for each.
-pub data Puzzle { state_count: Int, goals: Int, rules: List<Rule> }
+pub data Puzzle { state_count: Int, goals: Int, rules: List<Rule>, charges: List<Charge> = [] }
 
 pub fn members(set: Int) -> List<Int> {
   List.filled_by(8, state => state).filter(state => has(set, state))
@@ -17,7 +20,20 @@ pub fn has(set: Int, state: Int) -> Bool { ((set >> state) & 1) == 1 }
 pub fn world_of(puzzle: Puzzle) -> World<Int, Int, Int> {
   var world = World<Int, Int, Int>.new(members(puzzle.goals))
   for rule in puzzle.rules { world.add(rule.action, rule.from, rule.to, rule.seen) }
+  for charge in puzzle.charges {
+    match charge.seen {
+      some(seen) => world.set_cost_when_seen(charge.action, seen, charge.cost)
+      none => world.set_cost(charge.action, charge.cost)
+    }
+  }
+
   world
+}
+
+pub fn cost_of(puzzle: Puzzle, action: Int, seen: Int) -> Int {
+  given = puzzle.charges.filter(charge => charge.action == action)
+  if given.last_where(charge => charge.seen == seen) is some(charge) { return charge.cost }
+  given.last_where(charge => charge.seen is none)?.cost else 1
 }
 
 // Most actions are allowed in most states, and some have a second outcome.
@@ -39,4 +55,19 @@ pub fn random_puzzle(edit rng: random.Rng) -> Puzzle {
   }
 
   Puzzle { state_count, goals: 1 | (1 << rng.below(state_count)), rules }
+}
+
+// Many of the costs are 0 or the same as another, and some are given twice.
+pub fn random_puzzle_with_costs(edit rng: random.Rng) -> Puzzle {
+  var puzzle = random_puzzle(edit rng)
+  for _ in 0..rng.below(12) {
+    rule = rng.choice(puzzle.rules) else break
+    puzzle.charges.push(Charge {
+      action: rule.action,
+      seen: if rng.below(2) == 0 { some(rule.seen) } else { none },
+      cost: [0, 0, 0, 1, 2, 3, 5, 20, 1_000_000_000][rng.below(9)],
+    })
+  }
+
+  puzzle
 }

@@ -1,0 +1,41 @@
+fn two_faults() -> World<Text, Text, Text> {
+  var world = World<Text, Text, Text>.new(["ok"])
+  for state in ["a", "b"] { world.add("look", from: state, to: state, seen: state) }
+  for (action, from, to, cost) in [
+    ("rebuild", "a", "ok", 100),
+    ("drain", "b", "c", 2),
+    ("restart", "c", "ok", 3),
+  ] {
+    world.add(action, from, to, seen: "-")
+    world.set_cost(action, cost)
+  }
+
+  world
+}
+
+fn look_first() -> Plan<Text, Text> {
+  Plan<Text, Text>.of([
+    :act("look", Map.of_pairs([("a", 1), ("b", 2)])),
+    :act("rebuild", Map.of_pairs([("-", 4)])),
+    :act("drain", Map.of_pairs([("-", 3)])),
+    :act("restart", Map.of_pairs([("-", 4)])),
+    :done,
+  ]) else panic("the steps lead forward")
+}
+
+test "a price counts only the branches that the starts can reach" {
+  expect two_faults().price(["a", "b"], look_first()) == :price(101)
+  expect two_faults().price(["b"], look_first()) == :price(6)
+}
+
+test "a plan with a flaw has no price" {
+  expect two_faults().price(["c"], look_first())
+    == :flaw(Flaw { step: 0, state: "c", reason: :not_allowed })
+}
+
+test "pricing from no starts is refused" {
+  expect two_faults().price([], look_first()) fails :no_starts
+  _ = two_faults().price([], look_first()) catch e {
+    expect "{e}" == "there are no starting states"
+  }
+}
