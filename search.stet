@@ -54,7 +54,7 @@ type Attempt {
 }
 
 pub type Search {
-  graph: read Graph,
+  pub readonly graph: read Graph,
   pub readonly dead_ends: DeadEnds,
   max_sets: Size?,                          // None is no limit.
   pub readonly sets_met: Size = 0,          // This counts over all of its calls.
@@ -122,7 +122,7 @@ pub fn Search.find_plan(edit self, states: [StateId]) -> List<Choice?>? fails Ou
   }
 
   :solved(step) = @status(root) else return none
-  @steps_from(step)
+  steps_from(@steps, step)
 }
 
 // Some states that have no plan. Unless the group is minimal, some of them may not be to blame.
@@ -360,18 +360,18 @@ fn Search.sets_with_hope(self) -> List<Bool> {
 }
 
 // Returns the steps that can be reached from one, renumbered so that it's first and every branch
-// leads forward.
-fn Search.steps_from(self, first: Size) -> List<Choice?> {
+// leads forward. Each step that it's given has to come after those that it leads to.
+pub fn steps_from(steps: Map<Choice?, ()>, first: Size) -> List<Choice?> {
   var is_reached = List.filled(first + 1, false), positions = Map<Size, Size>()
   is_reached[first] = true
   for step in reverse 0..=first {
     if not is_reached[step] { continue }
     positions[step] = positions.size
-    choice = @steps.key_at(step) else continue
+    choice = steps.key_at(step) else continue
     for (_, next) in choice.branches { is_reached[next] = true }
   }
 
-  positions.map((step, _) => @steps.key_at(step).map(choice => Choice {
+  positions.map((step, _) => steps.key_at(step).map(choice => Choice {
     action: choice.action,
     branches: choice.branches
       .map(((seen, next)) => (seen, positions[next]))

@@ -66,6 +66,17 @@ pub fn World.solve(
   ids = List.filled_by(numbering.states.size, id => u32(id))
   graph = numbering.graph_of(self)
   var search = Search.new(graph, max_sets)
+  @checked_answer(starts, ids, numbering, edit search)
+}
+
+// Runs the search from the starts, whose numbers are `ids`, and checks what it says.
+fn World.checked_answer(
+  self,
+  starts: [State],
+  ids: [StateId],
+  numbering: Numbering<State, Action, Observation>,
+  edit search: Search,
+) -> Answer<State, Action, Observation> fails SolveError {
   found = search.find_plan(ids) catch OutOfSets(_) { fail :too_many_sets(search.sets_met) }
 
   if found is some(steps) {
@@ -75,7 +86,7 @@ pub fn World.solve(
   }
 
   group = search.narrow(ids)
-  trap = numbering.trap_of(search.dead_ends.explain(graph, group.states))
+  trap = numbering.trap_of(search.dead_ends.explain(search.graph, group.states))
   if not @traps_starts(trap, starts) { panic("the search's dead ends have no way out") }
   if group.is_minimal { :unresolved(trap[0].states) } else { :unresolved_among(trap[0].states) }
 }
