@@ -12,7 +12,7 @@ pub data Branch { seen: ObservationId, states: List<StateId> }
 
 pub type Graph {
   is_goal: List<Bool>,
-  arrows: List<List<Arrow>>,  // Each state's are sorted by action.
+  pub readonly arrows: List<List<Arrow>>,  // Each state's are sorted by action.
   action_counts: List<Int>,
 
   // How many actions a state needs at worst, for a script that can always see the state. It's none

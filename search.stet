@@ -21,9 +21,9 @@ import ./graph { ActionId, Difficulty, Graph, ObservationId, StateId }
 // A step's action, and the position of the step that follows each observation.
 pub data Choice { action: ActionId, branches: List<(ObservationId, Size)> }
 
-type SetId = Size
+pub type SetId = Size
 
-const root: SetId = 0
+pub const root: SetId = 0
 
 // A solved set has the position of its step in `Search.steps`.
 type Status = unexplored | open | solved(Size) | hopeless
@@ -173,6 +173,15 @@ fn Search.intern(edit self, states: [StateId], depth: Size) -> SetId {
   if depth <= @survey.least_depth { @survey.near.add(set) }
   set
 }
+
+// These let the search for the cheapest plan go on with the same table of sets, and the same limit.
+pub fn Search.meet(edit self, states: [StateId], from: SetId) -> SetId fails OutOfSets {
+  @intern(states, depth: @depth(from) + 1)
+}
+
+pub fn Search.set_count(self) -> Size { @nodes.size }
+
+pub fn Search.states(self, set: SetId) -> [StateId] { @nodes.key_at(set) }
 
 fn Search.status(self, set: SetId) -> Status { @nodes.value_at(set).status }
 
