@@ -90,9 +90,11 @@ pub fn Bounds.revise(edit self, expanded: [NodeId]) {
 fn Bounds.mark_stale(edit self, expanded: [NodeId]) -> List<NodeId> {
   var stack = copy expanded, stale = List<NodeId>()
   while stack.pop() is some(node) {
-    if replace(edit @nodes[node].is_stale, true) { continue }
+    if @nodes[node].is_stale { continue }
+    @nodes[node].best = @move_that_keeps_bound(node)
+    if @nodes[node].best is not none { continue }
+    @nodes[node].is_stale = true
     @nodes[node].bound = none
-    @nodes[node].best = none
     stale.push(node)
     for id in @nodes[node].moves_to_here {
       edit listed = @moves[id]
@@ -102,6 +104,14 @@ fn Bounds.mark_stale(edit self, expanded: [NodeId]) -> List<NodeId> {
   }
 
   stale
+}
+
+// Ties are common, and a node that has another move as good spares all that rely on it.
+fn Bounds.move_that_keeps_bound(self, node: NodeId) -> MoveId? {
+  bound = try @bound(node)
+  @nodes[node].moves.first_where(
+    id => @moves[id].stale_edges == 0 and @bound_of(@moves[id].move) == bound
+  )
 }
 
 // Makes a move its stale node's best, if its edges' bounds are known and it's the best so far.
