@@ -8,6 +8,8 @@
 // If it runs out of sets it carries on without the actions that need new ones. That gives the
 // cheapest plan among the sets that it has met, and a larger limit only adds to those.
 
+part evidence
+
 import ./bounds { Bound, Bounds, Edge, Move, at_goal }
 import ./graph { ActionId, Branch, Graph, ObservationId, StateId }
 import ./search { Choice, OutOfSets, Search, SetId, root, steps_from }

@@ -179,6 +179,8 @@ pub fn Search.meet(edit self, states: [StateId], from: SetId) -> SetId fails Out
   @intern(states, depth: @depth(from) + 1)
 }
 
+pub fn Search.find(self, states: [StateId]) -> SetId? { try @nodes.position(states) }
+
 pub fn Search.set_count(self) -> Size { @nodes.size }
 
 pub fn Search.states(self, set: SetId) -> [StateId] { @nodes.key_at(set) }

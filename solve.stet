@@ -146,9 +146,17 @@ fn Numbering.plan_of(self, choices: [Choice?]) -> Plan<Action, Observation> {
 
 fn Numbering.trap_of(self, dead_ends: [Explained]) -> List<DeadEnd<State, Action, Observation>> {
   dead_ends.map(dead_end => DeadEnd {
-    states: dead_end.states.map(state => copy @states.key_at(state)),
-    setbacks: Map.of(dead_end.setbacks, ((action, seen, next)) => {
-      (copy @actions.key_at(action), Setback { seen: copy @observations.key_at(seen), next })
-    }),
+    states: @states_of(dead_end),
+    setbacks: @setbacks_of(dead_end),
+  })
+}
+
+fn Numbering.states_of(self, set: Explained) -> List<State> {
+  set.states.map(state => copy @states.key_at(state))
+}
+
+fn Numbering.setbacks_of(self, set: Explained) -> Map<Action, Setback<Observation>> {
+  Map.of(set.setbacks, ((action, seen, next)) => {
+    (copy @actions.key_at(action), Setback { seen: copy @observations.key_at(seen), next })
   })
 }

@@ -38,7 +38,12 @@ pub fn World.solve_cheapest(
   if cheapest.find_plan() is some(steps) {
     plan = numbering.plan_of(steps)
     :price(price) = @price(starts, plan) else panic("the search's plan works")
-    if not cheapest.is_cut_short { return :cheapest(plan, price) }
+    if not cheapest.is_cut_short {
+      floors = numbering.floors_of(cheapest)
+      if not @are_floors(floors) or floors[0].price != price { panic("no plan is cheaper") }
+      return :cheapest(plan, price)
+    }
+
     if price <= @price_of_working(starts, ordinary) { return :best_so_far(plan, price) }
   }
 
@@ -57,4 +62,9 @@ fn Numbering.costs_of(self, world: World<State, Action, Observation>) -> Costs {
   }
 
   costs
+}
+
+fn Numbering.floors_of(self, cheapest: CheapestSearch) -> List<Floor<State, Action, Observation>> {
+  cheapest.floors()
+    .map(((set, price)) => Floor { states: @states_of(set), price, setbacks: @setbacks_of(set) })
 }

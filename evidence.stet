@@ -1,0 +1,57 @@
+// What a finished search for the cheapest plan can show for its answer.
+
+part of cheapest
+
+import ./dead_ends { Explained }
+
+// Any price is a floor for states that have no plan.
+const unaffordable = Int.max_value()
+
+// Returns sets, each with a price that no plan for it is below, and for each action that it allows
+// a setback that keeps the price that high. The plan's own sets come first, beginning with the
+// root.
+pub fn CheapestSearch.floors(self) -> List<(Explained, Int)> {
+  var found = Map.of(@best_plan_sets(_ => true), set => (copy @search.states(set), ()))
+  var floors = List<(Explained, Int)>()
+  while floors.size < found.size {
+    states = copy found.key_at(floors.size)
+    price = @floor_price(states)
+    var setbacks = List<(ActionId, ObservationId, Size)>()
+    if price > 0 {
+      for action in @search.graph.actions_to_try(states) {
+        branches = @search.graph.split(states, action) else continue
+        (seen, next) = @setback(action, branches, price)
+        setbacks.push((action, seen, found.position_or_insert(next, ())))
+      }
+    }
+
+    floors.push((Explained { states, setbacks }, price))
+  }
+
+  floors
+}
+
+fn CheapestSearch.floor_price(self, states: [StateId]) -> Int {
+  bound = if @search.find(states) is some(set) { @bounds.bound(set) } else { @estimate(states) }
+  bound?.price else unaffordable
+}
+
+// Returns a branch that brings an action up to this price. Where a dead end or a single state is
+// enough for that, it returns just that part, since the branch itself may not have been expanded.
+fn CheapestSearch.setback(
+  self,
+  action: ActionId,
+  take branches: List<Branch>,
+  price: Int,
+) -> (ObservationId, List<StateId>) {
+  for branch in take branches {
+    Branch { seen, states } = take branch
+    left = price - @costs[(action, seen)]
+    if @floor_price(states) < left { continue }
+    if @search.dead_ends.within(states) is some(dead_end) { return (seen, dead_end) }
+    dear = states.first_where(state => @state_prices[state] is some(least) and least >= left)
+    return if dear is some(state) { (seen, [state]) } else { (seen, states) }
+  }
+
+  panic("no action is cheaper than its set's bound")
+}
