@@ -55,3 +55,26 @@ fn CheapestSearch.setback(
 
   panic("no action is cheaper than its set's bound")
 }
+
+// The step that a plan takes in a set, and the position of the set that follows each observation.
+pub data PlanPoint { step: Size = 0, next: List<(ObservationId, Size)> = [] }
+
+// Returns a point for each of the plan's sets, in the order that `floors` has them.
+pub fn CheapestSearch.points(self, steps: [Choice?]) -> List<PlanPoint> {
+  sets = @best_plan_sets(_ => true)
+  var positions = Map<SetId, Size>()
+  for position, set in sets { positions[set] = position }
+  var points = List.filled(sets.size, PlanPoint {})
+  for at, set in sets {
+    move = @bounds.best_move(set) else continue
+    choice = steps[points[at].step] else panic("a set with a move has a step with an action")
+    next_steps = Map.of_pairs(choice.branches)
+    for edge in move.edges {
+      next = positions[edge.to]
+      points[next].step = next_steps[edge.seen]
+      points[at].next.push((edge.seen, next))
+    }
+  }
+
+  points
+}

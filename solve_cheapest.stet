@@ -2,7 +2,7 @@
 
 part of lookfirst
 
-import ./cheapest { CheapestSearch, Costs }
+import ./cheapest { CheapestSearch, Costs, PlanPoint }
 
 // A plan comes with its price. The last two cases are as in `Answer`.
 pub type CheapestAnswer<State, Action: Key + Copy + Owned, Observation: Key + Copy + Owned> =
@@ -23,6 +23,21 @@ pub fn World.solve_cheapest(
   starts: [State],
   max_sets: Size? = none,
 ) -> CheapestAnswer<State, Action, Observation> fails SolveError uses nothing {
+  claim if starts.is_empty() { fails :no_starts } else if max_sets is none { succeeds }
+  claim if succeeds and result is :cheapest(plan, price) | :best_so_far(plan, price) {
+    @is_price(starts, plan, price) and every start in starts { @works_from(plan, 0, start) }
+  }
+
+  claim if succeeds and result is :cheapest(plan, _) { @is_cheapest_from(plan, 0, starts) }
+  claim if succeeds and result is :unresolved(states) | :unresolved_among(states) {
+    @has_no_plan(states) and @has_no_plan(starts) and every state in states { starts.has(state) }
+  }
+
+  // Both searches count their sets in one place, against the caller's limit.
+  claim Search.new.calls.size <= 1
+  claim before Search.new(_, limit) { limit == max_sets }
+  claim if fails and not starts.is_empty() { fails :too_many_sets(met) and max_sets == met }
+
   if starts.is_empty() { fail :no_starts }
   var numbering = Numbering<State, Action, Observation> { states: Set.of(starts) }
   ids = List.filled_by(numbering.states.size, id => u32(id))
@@ -39,8 +54,9 @@ pub fn World.solve_cheapest(
     plan = numbering.plan_of(steps)
     :price(price) = @price(starts, plan) else panic("the search's plan works")
     if not cheapest.is_cut_short {
-      floors = numbering.floors_of(cheapest)
-      if not @are_floors(floors) or floors[0].price != price { panic("no plan is cheaper") }
+      floors = numbering.floors_of(cheapest.floors())
+      points = numbering.points_of(cheapest.points(steps))
+      if not @shows_cheapest(floors, points, starts, plan) { panic("no plan is cheaper") }
       return :cheapest(plan, price)
     }
 
@@ -64,7 +80,20 @@ fn Numbering.costs_of(self, world: World<State, Action, Observation>) -> Costs {
   costs
 }
 
-fn Numbering.floors_of(self, cheapest: CheapestSearch) -> List<Floor<State, Action, Observation>> {
-  cheapest.floors()
-    .map(((set, price)) => Floor { states: @states_of(set), price, setbacks: @setbacks_of(set) })
+fn Numbering.floors_of(
+  self,
+  floors: [(Explained, Int)],
+) -> List<Floor<State, Action, Observation>> {
+  floors.map(((set, price)) => Floor {
+    states: @states_of(set),
+    price,
+    setbacks: @setbacks_of(set),
+  })
+}
+
+fn Numbering.points_of(self, points: [PlanPoint]) -> List<Point<Observation>> {
+  points.map(point => Point {
+    step: point.step,
+    next: Map.of(point.next, ((seen, next)) => (copy @observations.key_at(seen), next)),
+  })
 }
