@@ -25,6 +25,8 @@ pub type CheapestSearch {
   // Whether an action was left out because it needed more sets.
   pub readonly is_cut_short: Bool = false,
 }
+  claim if @is_cut_short { @search.max_sets is not none }
+  claim every method { @search.max_sets == old @search.max_sets }
 
 pub fn CheapestSearch.new(take search: Search, take costs: Costs) -> CheapestSearch {
   state_prices = prices_in_plain_sight(search.graph, costs)
@@ -147,6 +149,8 @@ fn CheapestSearch.meet_branches(
   action: ActionId,
   branches: [Branch],
 ) -> List<Edge> {
+  claim if fails { @search.max_sets is not none }
+
   var edges = List<Edge>()
   for branch in branches {
     to = @search.meet(branch.states, from)

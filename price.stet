@@ -26,6 +26,25 @@ pub spec fn World.stays_within(
   }
 }
 
+// Whether some run of a plan from the step `at`, with the world in this state, costs exactly this.
+pub spec fn World.may_cost(
+  self,
+  plan: Plan<Action, Observation>,
+  at: Int,
+  state: State,
+  total: Int,
+) -> Bool {
+  decreases plan.steps.size - at
+
+  if not 0 <= at < plan.steps.size { return false }
+  :act(action, branches) = plan.steps[at] else return total == 0
+  any outcome in @outcomes(state, action) {
+    branches.get(outcome.seen) is some(next)
+      and next > at
+      and @may_cost(plan, next, outcome.state, total - @cost(action, outcome.seen))
+  }
+}
+
 pub spec fn World.all_stay_within(
   self,
   plan: Plan<Action, Observation>,
@@ -61,13 +80,29 @@ pub fn World.price(
   }
 
   claim if succeeds and result is :price(price) { @is_price(starts, plan, price) }
+
+  // No run costs more than the price, and some run costs exactly that.
+  claim if succeeds and result is :price(price) {
+    @all_stay_within(plan, 0, starts, price)
+      and any start in starts { @may_cost(plan, 0, start, price) }
+  }
+
   claim if succeeds and result is :flaw(flaw) {
     @may_come_to(starts, plan, flaw.step, flaw.state)
       and @goes_wrong(plan, flaw.step, flaw.state, flaw.reason)
   }
 
   if @find_flaw(starts, plan) is some(flaw) { return :flaw(flaw) }
-  :price(@price_of_working(starts, plan))
+  price = @price_of_working(starts, plan)
+  prove @all_stay_within(plan, 0, starts, price) and @stays_within(plan, 0, starts[0], price)
+  prove not @all_stay_within(plan, 0, starts, price - 1)
+  prove every start in starts {
+    if not @stays_within(plan, 0, start, price - 1) { @may_cost(plan, 0, start, price) }
+  } by {
+    @least_budget_is_spent(plan, 0, start, price)
+  }
+
+  :price(price)
 }
 
 // Returns the price of a plan that's known to have no flaw.
@@ -207,6 +242,35 @@ proof fn World.more_is_enough(
     } by {
       cost = @cost(action, outcome.seen)
       @more_is_enough(plan, branches[outcome.seen], outcome.state, budget - cost, larger - cost)
+    }
+  }
+}
+
+proof fn World.least_budget_is_spent(
+  self,
+  plan: Plan<Action, Observation>,
+  at: Int,
+  state: State,
+  budget: Int,
+) {
+  require @stays_within(plan, at, state, budget), not @stays_within(plan, at, state, budget - 1)
+  decreases plan.steps.size - at
+
+  claim @may_cost(plan, at, state, budget)
+
+  if plan.steps[at] is :act(action, branches) {
+    prove every outcome in @outcomes(state, action) {
+      @stays_within(
+        plan,
+        branches[outcome.seen],
+        outcome.state,
+        budget - 1 - @cost(action, outcome.seen),
+      ) or @may_cost(plan, at, state, budget)
+    } by {
+      left = budget - @cost(action, outcome.seen)
+      if not @stays_within(plan, branches[outcome.seen], outcome.state, left - 1) {
+        @least_budget_is_spent(plan, branches[outcome.seen], outcome.state, left)
+      }
     }
   }
 }

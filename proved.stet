@@ -50,3 +50,64 @@ pub fn solved_world_recovers(
   :plan(plan) = world.solve(starts) else return true
   luck.size != plan.steps.size or script_recovers(world, plan, start, luck)
 }
+
+// Plays the same script, and pays for each action out of a budget. Returns whether it came to the
+// plan's end without overspending.
+pub fn script_keeps_budget(
+  world: World<Text, Text, Text>,
+  plan: Plan<Text, Text>,
+  start: Text,
+  luck: [Size],
+  budget: Int,
+) -> Bool {
+  require luck.size == plan.steps.size
+
+  claim if world.stays_within(plan, 0, start, budget) { result }
+  claim terminates
+
+  var state = start, run = plan.start(), left = budget
+  while run.action() is some(action) {
+    invariant if world.stays_within(plan, 0, start, budget) {
+      world.stays_within(plan, run.step, state, left)
+    }
+
+    decreases plan.steps.size - run.step
+
+    outcomes = world.outcomes(state, action)
+    if outcomes.is_empty() { return false }
+    outcome = outcomes[luck[run.step] % outcomes.size]
+    state = outcome.state
+    left -= world.cost(action, outcome.seen)
+    run.observe(outcome.seen) catch _ { return false }
+  }
+
+  left >= 0
+}
+
+// Whatever plan `solve_cheapest` returns, a script never pays more than the price that it was told.
+pub fn quoted_price_is_enough(
+  world: World<Text, Text, Text>,
+  starts: [Text],
+  max_sets: Size?,
+  start: Text,
+  luck: [Size],
+) -> Bool {
+  claim if starts.has(start) and succeeds { result }
+
+  :cheapest(plan, price) | :best_so_far(plan, price) =
+    world.solve_cheapest(starts, max_sets) else return true
+  luck.size != plan.steps.size or script_keeps_budget(world, plan, start, luck, price)
+}
+
+// Nobody can write a plan that has a lower price than one that's marked as cheapest.
+pub fn cheapest_is_not_undercut(
+  world: World<Text, Text, Text>,
+  starts: [Text],
+  rival: Plan<Text, Text>,
+) -> Bool {
+  claim if not starts.is_empty() { succeeds and result }
+
+  :cheapest(_, price) = world.solve_cheapest(starts) else return true
+  :price(rival_price) = world.price(starts, rival) else return true
+  price <= rival_price
+}

@@ -27,3 +27,12 @@ test "a script doesn't recover if it takes an action that isn't allowed" {
 test "a script doesn't recover if it has no branch for what it sees, even at the goal" {
   expect not script_recovers(device(), reboot_once(["dark"]), "hung", luck: [0, 0])
 }
+
+test "a script overspends if what it sees costs more than its budget" {
+  var world = device()
+  world.set_cost_when_seen("reboot", "dark", 30)
+  plan = reboot_once(["green", "dark"])
+  expect script_keeps_budget(world, plan, "hung", luck: [0, 0], budget: 1)
+  expect script_keeps_budget(world, plan, "hung", luck: [1, 0], budget: 30)
+  expect not script_keeps_budget(world, plan, "hung", luck: [1, 0], budget: 29)
+}

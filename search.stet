@@ -56,7 +56,7 @@ type Attempt {
 pub type Search {
   pub readonly graph: read Graph,
   pub readonly dead_ends: DeadEnds,
-  max_sets: Size?,                          // None is no limit.
+  pub readonly max_sets: Size?,             // None is no limit.
   pub readonly sets_met: Size = 0,          // This counts over all of its calls.
   nodes: Map<List<StateId>, Node> = Map(),  // A SetId is a position in this.
   candidates: Heap<Candidate> = Heap(),
@@ -176,6 +176,8 @@ fn Search.intern(edit self, states: [StateId], depth: Size) -> SetId {
 
 // These let the search for the cheapest plan go on with the same table of sets, and the same limit.
 pub fn Search.meet(edit self, states: [StateId], from: SetId) -> SetId fails OutOfSets {
+  claim if fails { @max_sets == @sets_met }
+
   @intern(states, depth: @depth(from) + 1)
 }
 

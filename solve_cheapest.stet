@@ -29,6 +29,7 @@ pub fn World.solve_cheapest(
   }
 
   claim if succeeds and result is :cheapest(plan, _) { @is_cheapest_from(plan, 0, starts) }
+  claim if succeeds and result is :best_so_far(_, _) { max_sets is not none }
   claim if succeeds and result is :unresolved(states) | :unresolved_among(states) {
     @has_no_plan(states) and @has_no_plan(starts) and every state in states { starts.has(state) }
   }
@@ -50,22 +51,29 @@ pub fn World.solve_cheapest(
   }
 
   var cheapest = CheapestSearch.new(search, numbering.costs_of(self))
-  if cheapest.find_plan() is some(steps) {
-    plan = numbering.plan_of(steps)
-    :price(price) = @price(starts, plan) else panic("the search's plan works")
-    if not cheapest.is_cut_short {
-      floors = numbering.floors_of(cheapest.floors())
-      points = numbering.points_of(cheapest.points(steps))
-      if not @shows_cheapest(floors, points, starts, plan) { panic("no plan is cheaper") }
-      return :cheapest(plan, price)
-    }
-
-    if price <= @price_of_working(starts, ordinary) { return :best_so_far(plan, price) }
+  found = cheapest.find_plan()
+  if cheapest.is_cut_short {
+    // The ordinary search drops needless actions, so its plan may go through sets that it never
+    // met.
+    ordinary_price = @checked_price(starts, ordinary)
+    plan = numbering.plan_of(found else return :best_so_far(ordinary, ordinary_price))
+    price = @checked_price(starts, plan)
+    if ordinary_price < price { return :best_so_far(ordinary, ordinary_price) }
+    return :best_so_far(plan, price)
   }
 
-  // The ordinary search drops needless actions, so its plan may go through sets that it never met.
-  price = @price_of_working(starts, ordinary)
-  :best_so_far(ordinary, price)
+  steps = found else panic("the starts have a plan")
+  plan = numbering.plan_of(steps)
+  price = @checked_price(starts, plan)
+  floors = numbering.floors_of(cheapest.floors())
+  points = numbering.points_of(cheapest.points(steps))
+  if not @shows_cheapest(floors, points, starts, plan) { panic("no plan is cheaper") }
+  :cheapest(plan, price)
+}
+
+fn World.checked_price(self, starts: [State], plan: Plan<Action, Observation>) -> Int {
+  :price(price) = @price(starts, plan) else panic("the search's plan works")
+  price
 }
 
 fn Numbering.costs_of(self, world: World<State, Action, Observation>) -> Costs {
