@@ -57,15 +57,15 @@ fn prices_in_plain_sight(graph: Graph, costs: Costs) -> List<Int?> {
   states.map(state => bounds.bound(state)?.price)
 }
 
-// Returns a plan's steps, in which none means "done". The result is none only if it was cut short.
-pub fn CheapestSearch.find_plan(edit self) -> List<Choice?>? {
+// Returns a plan's steps, in which none means "done". The sets that the ordinary search met
+// are enough for one.
+pub fn CheapestSearch.find_plan(edit self) -> List<Choice?> {
   @estimate_new_sets()
   while @bounds.is_estimate(root) {
     expanded = @extend_best_plan()
     @bounds.revise(expanded)
   }
 
-  if @bounds.bound(root) is none { return none }
   @best_steps()
 }
 

@@ -51,29 +51,21 @@ pub fn World.solve_cheapest(
   }
 
   var cheapest = CheapestSearch.new(search, numbering.costs_of(self))
-  found = cheapest.find_plan()
+  steps = cheapest.find_plan()
+  plan = numbering.plan_of(steps)
+  :price(price) = @price(starts, plan) else panic("the search's plan works")
   if cheapest.is_cut_short {
     // The ordinary search drops needless actions, so its plan may go through sets that it never
     // met.
-    ordinary_price = @checked_price(starts, ordinary)
-    plan = numbering.plan_of(found else return :best_so_far(ordinary, ordinary_price))
-    price = @checked_price(starts, plan)
+    ordinary_price = @price_of_working(starts, ordinary)
     if ordinary_price < price { return :best_so_far(ordinary, ordinary_price) }
     return :best_so_far(plan, price)
   }
 
-  steps = found else panic("the starts have a plan")
-  plan = numbering.plan_of(steps)
-  price = @checked_price(starts, plan)
   floors = numbering.floors_of(cheapest.floors())
   points = numbering.points_of(cheapest.points(steps))
   if not @shows_cheapest(floors, points, starts, plan) { panic("no plan is cheaper") }
   :cheapest(plan, price)
-}
-
-fn World.checked_price(self, starts: [State], plan: Plan<Action, Observation>) -> Int {
-  :price(price) = @price(starts, plan) else panic("the search's plan works")
-  price
 }
 
 fn Numbering.costs_of(self, world: World<State, Action, Observation>) -> Costs {
