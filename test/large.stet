@@ -117,6 +117,25 @@ fn fault_codes(count: Size) -> Puzzle {
   Puzzle { world, starts: numbers(count) }
 }
 
+fn bisection_with_costs(count: Size) -> Puzzle {
+  var puzzle = bisection(count)
+  for point in 1..count { puzzle.world.set_cost(point, 1 + point % 7) }
+  for fault in 0..count { puzzle.world.set_cost(-1 - fault, fault) }
+  puzzle
+}
+
+fn parts_with_costs(count: Size) -> Puzzle {
+  var puzzle = parts(count)
+  for part in 0..count { puzzle.world.set_cost(count + part, 10 * (part + 1)) }
+  puzzle
+}
+
+fn fault_codes_with_costs(count: Size) -> Puzzle {
+  var puzzle = fault_codes(count)
+  for fault in 0..count { puzzle.world.set_cost(fault, fault) }
+  puzzle
+}
+
 fn timed_answer(name: Str, puzzle: Puzzle) -> Answer<Int, Int, Int> {
   began = Clock.monotonic()
   answer = puzzle.world.solve(puzzle.starts)
@@ -132,6 +151,14 @@ fn expect_plan(name: Str, puzzle: Puzzle, max_depth: Int) {
 fn expect_unresolved(name: Str, puzzle: Puzzle, count: Int) {
   :unresolved(states) = timed_answer(name, puzzle) else panic("there should be no plan")
   if states.size != count { panic("{states.size} states are unresolved") }
+}
+
+fn expect_cheapest(name: Str, puzzle: Puzzle, least_price: Int) {
+  began = Clock.monotonic()
+  :cheapest(_, price) =
+    puzzle.world.solve_cheapest(puzzle.starts) else panic("the plan should be the cheapest")
+  Console.print("cheapest {name}: {(Clock.monotonic() - began).ms()} ms")
+  if price != least_price { panic("the plan's price is {price}") }
 }
 
 fn expect_sets_needed(puzzle: Puzzle, count: Size) {
@@ -155,4 +182,10 @@ fn main() {
   expect_unresolved("endless room", endless_room(40), 2)
 
   expect_sets_needed(corridor(200_000), 200_001)
+
+  expect_cheapest("bisection", bisection_with_costs(100), 111)
+  expect_cheapest("parts", parts_with_costs(10), 560)
+  expect_cheapest("dark room", dark_room(20), 56)
+  expect_cheapest("corridor", corridor(200_000), 200_000)
+  expect_cheapest("fault codes", fault_codes_with_costs(200_000), 200_000)
 }

@@ -125,4 +125,25 @@ test "a wrong turn costs little even if thousands of branches take it" {
   starts = List.filled_by(count, fault => fault)
   answer = tasks.isolated(limits: time_limit, () => world.solve(starts))
   expect answer is :plan(plan) and plan.depth() == 3
+  cheapest = tasks.isolated(limits: time_limit, () => world.solve_cheapest(starts))
+  expect cheapest is :cheapest(_, 3)
+}
+
+test "a long cheapest plan costs little, even if each step is dearer than it looked" {
+  // At each stage the script has to look which of two lanes it's in.
+  look = -1
+  length = 5000
+  var world = World<(Int, Int), Int, Int>.new([(length, 0), (length, 1)])
+  for at in 0..length {
+    for lane in 0..2 {
+      world.add(look, from: (at, lane), to: (at, lane), seen: lane)
+      for next in 0..2 {
+        world.add(lane, from: (at, lane), to: (at + 1, next), seen: 0)
+      }
+    }
+  }
+
+  world.set_cost(look, 7)
+  answer = tasks.isolated(limits: time_limit, () => world.solve_cheapest([(0, 0), (0, 1)]))
+  expect answer is :cheapest(_, price) and price == 8 * length
 }

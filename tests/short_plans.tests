@@ -69,6 +69,46 @@ test "a plan is found though each of its branches has a wrong turn" {
   expect world.solve(["s"], max_sets: 2000) is :plan(plan) and plan.depth() == 3
 }
 
+test "the cheapest plan is found beside the wrong turn, even if shuffling is free" {
+  var world = tempting_world(["s"])
+  add_way_out(edit world, "s", "reboot", "r", "reset")
+  if each(false, true) {
+    for action in ["rotate", "swap"] { world.set_cost(action, 0) }
+  }
+
+  for max_sets in [some(Size(1500)), none] {
+    expect world.solve_cheapest(["s"], max_sets) is :cheapest(plan, 2)
+      and "{plan}" == "0: reboot (- -> 1)\n1: reset (- -> 2)\n2: done"
+  }
+}
+
+test "a mild fault's wrong turn isn't followed just because a severe fault leaves time for it" {
+  var world = tempting_world(["mild"])
+  for fault in ["mild", "severe"] {
+    world.add("look", from: fault, to: fault, seen: fault)
+    add_way_out(edit world, fault, "mend_{fault}", fault, "reset")
+  }
+
+  world.set_cost("mend_severe", 1_000_000)
+  expect world.solve_cheapest(["mild", "severe"], max_sets: 2500) is :cheapest(_, 1_000_002)
+}
+
+test "a free wrong turn is given up once another outcome of its action proves dear" {
+  // The other outcome looks cheap for 50 steps, and then needs a costly look.
+  var world = tempting_world(["s"])
+  add_way_out(edit world, "s", "reboot", "r", "reset")
+  for lane in ["a", "b"] {
+    world.add("tweak", from: "s", to: "{lane}0", seen: "smoke")
+    for at in 0..50 { world.add("walk", "{lane}{at}", "{lane}{at + 1}", seen: "-") }
+    world.add("look", from: "{lane}50", to: "{lane}50", seen: lane)
+    world.add("leave_{lane}", from: "{lane}50", to: "ok", seen: "-")
+  }
+
+  for action in ["tweak", "rotate", "swap", "walk"] { world.set_cost(action, 0) }
+  world.set_cost("look", 5)
+  expect world.solve_cheapest(["s"], max_sets: 2500) is :cheapest(_, 2)
+}
+
 // Returns the sets that may follow each action that's allowed in all of these states. This and the
 // next two are a slow model of the rule, and use nothing of the search's.
 fn choices(world: Named, states: [Text]) -> List<List<List<Text>>> {
