@@ -1,9 +1,10 @@
-// Plans the recovery of a router that has stopped answering, and then follows the plan.
+// Plans the recovery of a router that has stopped answering, follows the plan, and then shows how
+// costs change it.
 
 import lookfirst { Plan, World }
 
 type State = unplugged | hung | bad_config | bad_firmware | working
-type Action = check_light | read_log | plug_in | reboot | restore_config | reflash
+type Action = check_light | read_log | plug_in | reboot | restore_config | reflash | replace
 type Seen = nothing | dark | amber | green | config_error | checksum_error
 
 const faults: List<State> = [:unplugged, :hung, :bad_config, :bad_firmware]
@@ -65,9 +66,37 @@ fn report(world: World<State, Action, Seen>) {
   }
 }
 
+fn report_cheapest(world: World<State, Action, Seen>) {
+  match world.solve_cheapest(faults) {
+    :cheapest(plan, price) => Console.print("{plan}\nThat costs {price} at worst.")
+    :best_so_far(plan, price) =>
+      Console.print("{plan}\nThat costs {price} at worst, and may not be the cheapest.")
+    :unresolved(states) | :unresolved_among(states) => Console.print("No one plan covers {states}")
+  }
+}
+
+// A new router mends everything in one action, which is best until the minutes are counted.
+fn compare_costs() {
+  var world = router(has_log: true)
+  for fault in faults {
+    world.add(:replace, from: fault, to: :working, seen: :nothing)
+  }
+
+  Console.print("\nIf it can be replaced, and every action costs 1:")
+  report_cheapest(world)
+
+  world.set_cost(:replace, 240)
+  world.set_cost(:reflash, 30)
+  world.set_cost(:reboot, 2)
+  world.set_cost_when_seen(:reboot, :amber, 5)  // It takes longer to be sure that it didn't help.
+  Console.print("\nWith costs in minutes, where replacing it takes 240:")
+  report_cheapest(world)
+}
+
 fn main() {
   Console.print("With a log to read:")
   report(router(has_log: true))
   Console.print("\nWithout one:")
   report(router(has_log: false))
+  compare_costs()
 }

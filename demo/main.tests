@@ -24,5 +24,21 @@ test "the router is recovered with a log, and not without one" {
     Without one:
     No one plan covers [bad_config, bad_firmware]
 
+    If it can be replaced, and every action costs 1:
+    0: replace (nothing -> 1)
+    1: done
+    That costs 1 at worst.
+
+    With costs in minutes, where replacing it takes 240:
+    0: check_light (amber -> 1, dark -> 2)
+    1: reboot (amber -> 3, green -> 7)
+    2: plug_in (amber -> 4, green -> 7)
+    3: read_log (checksum_error -> 5, config_error -> 6)
+    4: reboot (amber -> 6, green -> 7)
+    5: reflash (nothing -> 7)
+    6: restore_config (nothing -> 7)
+    7: done
+    That costs 37 at worst.
+
     """
 }
