@@ -43,6 +43,7 @@ None.
   it tries, and a set counts once in each of those searches that meets it.
 - `max_sets` covers a whole call of `solve_cheapest` too. It runs the ordinary search first, and a set
   that was met there doesn't count again.
-- Among cheapest plans, the one returned has at every point the fewest actions left at worst.
+- A plan that happens to be cheapest is still `:best_so_far` if the limit kept any action from being
+  weighed.
 - A cost that's out of range is refused as that, even if its action is misspelled too.
 - A cost for an observation belongs to one action, and applies in every state.

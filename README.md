@@ -40,7 +40,7 @@ fn perform(action: Str) -> Text { if action == "look" { "amber" } else { "green"
 3: done
 ```
 
-States, actions and observations can be of any types that can be a Map's keys and that borrow nothing, so use Text and not Str. demo/main.stet uses variants, and shows a world with a plan and one without.
+States, actions and observations can be of any types that can be a Map's keys and that borrow nothing, so use Text and not Str. demo/main.stet uses variants, and shows a world with a plan, one without, and costs changing a plan.
 
 | Call | What it does |
 |-|-|
@@ -56,7 +56,54 @@ States, actions and observations can be of any types that can be a Map's keys an
 - A plan ends only when every state that's still possible is a goal. It never loops, so "retry until it works" isn't a plan.
 - `:unresolved` has only the starts that are to blame: leave out any one of them, and the rest have a plan. Other starts may have troubles of their own.
 - `:unresolved_among` has two or more starts that no plan covers, but some may not be to blame, and a larger `max_sets` would tell.
-- Plans tend to be short, but aren't always the shortest.
+- `solve` ignores costs. Its plans tend to be short, but aren't always the shortest.
+
+## Costs, and the cheapest plan
+A plan's *price* is the largest total cost of any run that can happen from your starts. If costs are minutes, it's the longest that an outage could last.
+
+```stet
+import local/lookfirst { World }
+
+fn main() {
+  var world = World<Text, Text, Text>.new(goals: ["ok"])
+  world.add("ping", from: "up", to: "up", seen: "reply")
+  world.add("ping", from: "down", to: "down", seen: "timeout")
+  world.add("repair", from: "up", to: "ok", seen: "-")
+  world.add("boot", from: "down", to: "ok", seen: "-")
+  for state in ["up", "down"] { world.add("reimage", from: state, to: "ok", seen: "-") }
+
+  // Give costs once the actions are listed. Boot is left at 1.
+  world.set_cost("reimage", 240)
+  world.set_cost("repair", 25)
+  world.set_cost("ping", 2)
+  world.set_cost_when_seen("ping", "timeout", 30)
+
+  match world.solve_cheapest(["up", "down"], max_sets: 100_000) {
+    :cheapest(plan, price) => Console.print("{plan}\n{price} minutes at worst")
+    :best_so_far(plan, price) => Console.print("{plan}\n{price} minutes, but may not be the cheapest")
+    :unresolved(states) | :unresolved_among(states) => Console.print("no one plan covers {states}")
+  }
+}
+```
+```text
+0: ping (timeout -> 1, reply -> 2)
+1: boot (- -> 3)
+2: repair (- -> 3)
+3: done
+31 minutes at worst
+```
+
+| Call | What it does |
+|-|-|
+| `world.set_cost(action, cost)` | Gives an action a cost from 0 to 1,000,000,000, in place of 1 or what it had. It fails with `:out_of_range(cost)`, or with `:unlisted_action` if no outcome so far has that action, and then changes nothing. |
+| `world.set_cost_when_seen(action, seen, cost)` | The same, for when the action shows `seen`. That applies instead of the action's cost, whichever came first. It can also fail with `:unlisted_observation`. |
+| `world.cost(action, seen)` | Returns the cost that applies. Costs cover outcomes that are listed later, too. |
+| `world.price(starts, plan)` | Returns `:price(n)` for any plan that works, or else `:flaw(flaw)`. It fails with `:no_starts` if the list is empty. |
+| `world.solve_cheapest(starts)` | Returns `:cheapest(plan, price)`. Where `solve` fails or finds no plan, it does the same. |
+| `world.solve_cheapest(starts, max_sets: n)` | The same, but returns `:best_so_far(plan, price)` if the limit is enough for `solve`, and runs out before a plan is shown to be cheapest. |
+
+- A `:cheapest` plan is cheapest at every point, so a mild fault doesn't get a slow repair because another is slower still. Among such plans, it has at every point the fewest actions left at worst.
+- `:best_so_far` is never dearer than `solve`'s plan. A larger limit never gives a higher price, or turns `:cheapest` into `:best_so_far`.
 
 ## Speed
 The search tries small sets near the goal first, and gives up on any set that contains one with no plan. Bisecting 1,000 faults with 999 tests takes under a second, as does finding that one missing test makes it impossible. A machine with 16 parts, in any of 65,536 states, takes about 3 seconds. test/large.stet has these and others.
@@ -67,10 +114,24 @@ In the worst case, time and memory are exponential in the number of states, sinc
 
 That limit isn't one on time or memory. Each set may cost as much as all the outcomes of its states, and time can grow with the square of the limit: on hard random worlds of 100 states, 25,000 sets took a quarter of a second and 100,000 took 4 seconds. For a limit on time or memory, call `solve` inside `tasks.isolated`.
 
+### How large a world `solve_cheapest` can handle
+It has to rule out every other plan, so it handles far smaller worlds than `solve` does. What matters is how many sets of states could be part of a plan that looks as cheap, and how large they are. Tens of thousands take seconds.
+
+| World | Time | Memory |
+|-|-|-|
+| 10 parts, so 1,024 starts and 59,049 sets | 2 s | 250 MB |
+| 12 parts, so 4,096 starts and 531,441 sets | 90 s | 3 GB |
+| Bisecting 100 faults with 99 tests | 2 s | |
+| Bisecting 200 faults with 199 tests | 40 s | 800 MB |
+| A plan of 200,000 steps or branches, with no rival | 1 s | |
+
+Even a world of 44 states can be too large, if cheap actions lead among millions of sets and the only way out is dear. The bound of 1,000 + 100 × N is for getting a plan, and not for getting the mark. So set `max_sets` unless you know that the world is small. In that world, 100,000 sets took under a second and a million took 12. As with `solve`, time can grow with the square of the limit.
+
 ## What's proved
-The search's answers aren't proved right. **Each is checked on every call,** against the world as you listed it, and `solve` panics sooner than return one that fails. What's proved is that those checks are enough:
+The search's answers aren't proved right. **Each is checked on every call,** against the world as you listed it, and `solve` or `solve_cheapest` panics sooner than return one that fails. What's proved is that those checks are enough:
 - A script that follows a returned plan ends at a goal, from every listed start and under every listed outcome. It takes at most `plan.depth()` actions, takes only allowed ones, and has a branch for all that it can see (proved.stet).
 - If the answer is `:unresolved` or `:unresolved_among`, its states are among the starts, and no plan at all works from all of them.
+- If a plan is `:cheapest`, then whatever has been observed so far, no plan at all for the states still possible has a lower price than the rest of it.
 
 These are proved outright:
 - `find_flaw` fails exactly when there are no starts. Otherwise it returns none exactly when the plan works from every start. A flaw that it names can really happen: some start can lead to that step in that state, and the plan goes wrong there for that reason.
@@ -79,6 +140,9 @@ These are proved outright:
 - `Plan.of` accepts exactly the lists that have a step, and whose branches all lead to a later one.
 - The search's count of the sets that it has met never passes `max_sets`, narrowing included, and never goes down. `solve` fails with `:too_many_sets` only when that count has reached `max_sets`. The count is of the sets that the search keeps in its table, and not those that it only weighs, so it doesn't bound time or memory.
 - The answer is `:unresolved_among` exactly when one of narrowing's searches ran out of sets. That never happens with no `max_sets`, or for a group of one.
+- No run of a plan from the starts costs more than its price, and some run costs exactly that, where each action costs what `world.cost` says. That holds for `price`, and for the price that comes with either kind of plan from `solve_cheapest`. `price` fails exactly when there are no starts, and otherwise gives a flaw exactly when the plan has one.
+- `solve_cheapest` never answers `:best_so_far` without a limit.
+- A cost is refused exactly when it's out of range or names what hasn't been listed, and then nothing changes. Otherwise that cost is recorded, and no other changes. `add` changes no cost.
 - A world's goals are those that it was made with. `add` records the outcome that it's given, and changes no other outcome or goal.
 
 The code is generic, and each proof is checked for particular types: Int, Text or the demo's variants. Two more rules are kept by the compiler. Branches depend only on what was observed, because a plan and a run hold no states. And the same input gives the same answer, because `solve` may use no port, such as a clock.
@@ -89,6 +153,9 @@ The code is generic, and each proof is checked for particular types: Int, Text o
 - That `:unresolved` starts are narrowed as far as they can be: at each limit in small worlds, and with no limit in groups of up to 50. Also that both kinds of group keep the order of the starts, and have no repeats.
 - That a limit which is just enough gets an answer, that narrowing uses what's left of it, and that a larger limit never gives a worse answer.
 - That the search does no more work on a branch once it's settled, and that a long plan or a state with very many actions doesn't take undue memory or time.
+- That the search for the cheapest plan ends, with an answer that passes its check and has the fewest actions at every point. It's compared with a model on 2,000 small worlds, from every set of starts.
+- That at each limit `solve_cheapest` fails or names starts just as `solve` does, that it's never dearer than `solve`, that both of its searches share the limit, and that a larger limit never raises the price or loses the mark.
+- That `world.cost` picks the observation's cost, or else the action's, or else 1, and which error a refused cost gets.
 - That listing a start or an outcome twice changes nothing.
-- That the script in proved.stet notices when it fails.
+- That the scripts in proved.stet notice when they fail or overspend.
 - The text of plans and errors, and how short the plans in test/large.stet are.
