@@ -44,6 +44,10 @@ pub fn World.set_cost(edit self, action: Action, cost: Int) fails CostError {
 
   checked = Cost.of(cost) else fail :out_of_range(cost)
   edit costs = @costs.get(action) else fail :unlisted_action
+
+  // The action is listed, since it may show its first observation.
+  spec first = costs.when_seen.key_at(0)
+  prove any state: State { (old self).may_show(state, action, first) }
   costs.own = checked
 }
 
