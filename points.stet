@@ -66,8 +66,6 @@ fn World.shows_cheapest(
   if points[0].step != 0 or not has_just(Set.of(starts), floors[0].states) { return false }
   if not @are_floors(floors) { return false }
   for at in 0..points.size {
-    invariant every earlier in 0..at { @keeps_to_floor(floors, points, plan, earlier) }
-
     if not @is_point(floors, points, plan, at) { return false }
   }
 
@@ -186,8 +184,6 @@ proof fn World.within_floor(
 
   claim @stays_within(plan, points[at].step, state, budget)
 
-  prove @keeps_to_floor(floors, points, plan, at)
-
   if plan.steps[points[at].step] is :act(action, branches) {
     prove every outcome in @outcomes(state, action) {
       branches.get(outcome.seen) is some(later)
@@ -228,7 +224,6 @@ proof fn World.cheapest_at_each_point(
   prove every budget: Int {
     if @can_afford(states, budget) { @all_stay_within(plan, step, states, budget) }
   } by {
-    prove @can_afford(floors[at].states, budget)
     prove every state in states { @stays_within(plan, step, state, budget) } by {
       @within_floor(floors, points, plan, at, state, budget)
     }
@@ -246,7 +241,6 @@ proof fn World.cheapest_at_each_point(
         @may_reach(states, action, seen, to) == @may_reach(floors[at].states, action, seen, to)
       }
 
-      prove after.has(after[0])
       prove @may_reach(floors[at].states, action, seen, after[0])
       @cheapest_at_each_point(floors, points, plan, points[at].next[seen], after)
     }

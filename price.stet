@@ -117,7 +117,6 @@ fn World.price_of_working(self, starts: [State], plan: Plan<Action, Observation>
   prove every start in starts { spent[0].get(start) == 0 }
   prove every state, total in spent[0] { starts.has(state) and total == 0 }
   for at in 0..plan.steps.size {
-    invariant spent.size == plan.steps.size
     invariant every budget: Int {
       @all_stay_within(plan, 0, starts, budget)
         == (price <= budget and @rest_stays_within(plan, spent, at, budget))
@@ -126,7 +125,6 @@ fn World.price_of_working(self, starts: [State], plan: Plan<Action, Observation>
     // As in `find_flaw`, a step's states aren't kept once it has been taken.
     arrivals = replace(edit spent[at], Map()).into_list()
     for done, (state, total) in arrivals {
-      invariant spent.size == plan.steps.size
       invariant every budget: Int {
         @all_stay_within(plan, 0, starts, budget)
           == (price <= budget
