@@ -45,5 +45,7 @@ None.
   that was met there doesn't count again.
 - A plan that happens to be cheapest is still `:best_so_far` if the limit kept any action from being
   weighed.
+- Among cheapest plans, the one returned has at every point the fewest actions left at worst. Other
+  ties may go either way, but always the same way.
 - A cost that's out of range is refused as that, even if its action is misspelled too.
 - A cost for an observation belongs to one action, and applies in every state.

@@ -145,7 +145,7 @@ These are proved outright:
 - A cost is refused exactly when it's out of range or names what hasn't been listed, and then nothing changes. Otherwise that cost is recorded, and no other changes. `add` changes no cost.
 - A world's goals are those that it was made with. `add` records the outcome that it's given, and changes no other outcome or goal.
 
-The code is generic, and each proof is checked for particular types: Int, Text or the demo's variants. Two more rules are kept by the compiler. Branches depend only on what was observed, because a plan and a run hold no states. And the same input gives the same answer, because `solve` may use no port, such as a clock.
+The code is generic, and each proof is checked for particular types: Int, Text or the demo's variants. Two more rules are kept by the compiler. Branches depend only on what was observed, because a plan and a run hold no states. And the same input gives the same answer, because neither search may use a port, such as a clock.
 
 ## What's only tested
 - That the search ends, and with an answer that passes its check. It's compared with a model that tries every set of states, on over a thousand small worlds.
