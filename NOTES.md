@@ -1,7 +1,14 @@
 # Notes
 
 ## Open questions about the spec
-None.
+- **Should trimming drop a step that has one branch left, if the plan needs what that step does?** The
+  ticket says that such a step goes. But say that reboot shows green from hung and amber from another
+  fault. Trimmed to hung, the plan would lose its reboot, and say "done" with the router still hung.
+  Rules 1, 3 and 4 outrank that, so for now:
+  - If the plan works with all such steps gone, they all go, as the ticket says.
+  - If it doesn't, those that can change a state that I might be in stay, with their one branch, and
+    the rest go. Some that stay may not be needed, but trying each in turn would take a check for each
+    step, and trimming is to take about as long as one.
 
 ## Rules that must always hold
 1. If I follow a plan, I end at a goal, whichever listed state I started in and whichever listed
@@ -23,6 +30,10 @@ None.
     limit. Otherwise I get a working plan, whose price is no higher than that of `solve`'s.
 12. A larger limit never gives a higher price or takes away the mark. With no limit, a plan is always
     marked.
+13. A trimmed plan works from my starts, so rules 1 to 4 hold for it too. If the plan that I gave has
+    a flaw from them, I get that flaw instead.
+14. Every step and branch of a trimmed plan is taken by some run from my starts.
+15. Trimming it again, to the same starts, changes nothing.
 
 ## Other rules
 - A plan stops only when every state that's still possible is a goal. Passing through one without
@@ -49,3 +60,5 @@ None.
   ties may go either way, but always the same way.
 - A cost that's out of range is refused as that, even if its action is misspelled too.
 - A cost for an observation belongs to one action, and applies in every state.
+- Dropping a step that changes the state can leave later branches that no run takes any more. Trimming
+  removes those too. A step that this leaves with one branch goes unless it can change the state.
