@@ -2,4 +2,4 @@
 
 pub module
 
-part world, cost, plan, check, price, trap, floor, points, solve, solve_cheapest
+part world, cost, plan, check, price, trap, floor, points, solve, solve_cheapest, visits, trim
