@@ -52,6 +52,18 @@ test "a branch that no run takes goes, and so does a step that none reaches" {
     == "0: plug in (green -> 2, amber -> 1)\n1: reboot (green -> 2)\n2: done"
 }
 
+test "a look goes if the starts say what it will show" {
+  expect "{trimmed(router(), ["hung"], router_plan())}" == "0: reboot (green -> 1)\n1: done"
+}
+
+test "a trimmed plan doesn't pay for the look, and the original is unchanged" {
+  original = router_plan()
+  plan = trimmed(router(), ["unplugged"], original)
+  expect "{plan}" == "0: plug in (amber -> 1, green -> 2)\n1: reboot (green -> 2)\n2: done"
+  expect router().price(["unplugged"], plan) == :price(8)
+  expect router().price(["unplugged"], original) == :price(9)
+}
+
 test "a plan with a flaw isn't trimmed" {
   expect router().trim(["ok"], router_plan())
     == :flaw(Flaw { step: 0, state: "ok", reason: :not_allowed })
@@ -60,4 +72,87 @@ test "a plan with a flaw isn't trimmed" {
 test "trimming to no starts is refused" {
   expect router().trim([], router_plan()) fails :no_starts
   _ = router().trim([], router_plan()) catch e { expect "{e}" == "there are no starting states" }
+}
+
+test "nothing is left to do from a goal, and a look that only ever had one branch stays" {
+  var world = router()
+  world.add("look", from: "ok", to: "ok", seen: "green")
+  reboot = act("reboot", [("green", 2)])
+  plan = plan_of([act("look", [("amber", 1), ("green", 2)]), reboot, :done])
+  expect "{trimmed(world, ["ok"], plan)}" == "0: done"
+
+  one_branch = plan_of([act("look", [("amber", 1)]), reboot, :done])
+  expect "{trimmed(world, ["hung"], one_branch)}" == "{one_branch}"
+}
+
+fn three_faults_trimmed(starts: [Text]) -> Text {
+  var world = Named.new(["ok"])
+  for fault in ["a", "b", "c"] {
+    world.add("light", from: fault, to: fault, seen: if fault == "a" { "red" } else { "blue" })
+    world.add("read", from: fault, to: fault, seen: fault)
+    world.add("fix {fault}", from: fault, to: "ok", seen: "-")
+  }
+
+  plan = plan_of([
+    act("light", [("red", 1), ("blue", 1)]),
+    act("read", [("c", 4), ("a", 2), ("b", 3)]),
+    act("fix a", [("-", 5)]),
+    act("fix b", [("-", 5)]),
+    act("fix c", [("-", 5)]),
+    :done,
+  ])
+
+  "{trimmed(world, starts, plan)}"
+}
+
+test "two branches to one place stay, and the step there keeps what either can take" {
+  expect three_faults_trimmed(["a", "c"]) == """
+    0: light (red -> 1, blue -> 1)
+    1: read (c -> 3, a -> 2)
+    2: fix a (- -> 4)
+    3: fix c (- -> 4)
+    4: done
+    """
+}
+
+test "a plan whose first step goes begins where that led" {
+  expect three_faults_trimmed(["b", "c"])
+    == "0: read (c -> 2, b -> 1)\n1: fix b (- -> 3)\n2: fix c (- -> 3)\n3: done"
+}
+
+test "several steps in a row can go, and a start that's listed twice counts once" {
+  expect three_faults_trimmed(["c", "c"]) == "0: fix c (- -> 1)\n1: done"
+}
+
+test "a branch to a step that goes leads where that did, even past a step that stays" {
+  var world = router()
+  world.add("log", from: "ok", to: "ok", seen: "-")
+  plan = plan_of([
+    act("plug in", [("amber", 1), ("green", 2)]),
+    act("look", [("dark", 2), ("amber", 3)]),
+    act("log", [("-", 4)]),
+    act("reboot", [("green", 4)]),
+    :done,
+  ])
+
+  expect "{trimmed(world, ["unplugged"], plan)}"
+    == "0: plug in (amber -> 2, green -> 1)\n1: log (- -> 3)\n2: reboot (green -> 3)\n3: done"
+}
+
+test "a repair stays even if it's known what it will show" {
+  var world = router()
+  world.add("look", from: "corrupt", to: "corrupt", seen: "amber")
+  world.add("reboot", from: "corrupt", to: "corrupt", seen: "amber")
+  world.add("reflash", from: "corrupt", to: "ok", seen: "green")
+  plan = plan_of([
+    act("look", [("amber", 1), ("green", 3)]),
+    act("reboot", [("amber", 2), ("green", 3)]),
+    act("reflash", [("green", 3)]),
+    :done,
+  ])
+
+  expect "{trimmed(world, ["hung"], plan)}" == "0: reboot (green -> 1)\n1: done"
+
+  // From here the same reboot changes nothing, so it's only a look.
+  expect "{trimmed(world, ["corrupt"], plan)}" == "0: reflash (green -> 1)\n1: done"
 }

@@ -3,7 +3,11 @@
 part of lookfirst
 
 // What may happen at one step, over all the ways of coming to it.
-type Visit<Observation: Key + Copy + Owned> { is_reached: Bool, seen: Set<Observation> = Set() }
+type Visit<Observation: Key + Copy + Owned> {
+  is_reached: Bool,
+  seen: Set<Observation> = Set(),
+  changes_state: Bool = false,
+}
 
 // Returns a visit for each step of a plan that's known to have no flaw.
 fn World.visits(
@@ -41,6 +45,7 @@ fn World.visit(
       next = branches.get(outcome.seen) else panic("the plan has no flaw")
       possible[next].add(outcome.state)
       visit.seen.add(outcome.seen)
+      if outcome.state != state { visit.changes_state = true }
     }
   }
 
