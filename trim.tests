@@ -156,3 +156,40 @@ test "a repair stays even if it's known what it will show" {
   // From here the same reboot changes nothing, so it's only a look.
   expect "{trimmed(world, ["corrupt"], plan)}" == "0: reflash (green -> 1)\n1: done"
 }
+
+test "a step stays if the next wouldn't be allowed, or would lack a branch, without it" {
+  var world = Named.new(["ok"])
+  world.add("drain", from: "busy", to: "idle", seen: "drained")
+  world.add("restart", from: "idle", to: "ok", seen: "clean")
+  if each(true, false) {
+    world.add("restart", from: "busy", to: "ok", seen: "lost work")
+  }
+
+  plan =
+    plan_of([act("drain", [("drained", 1), ("down", 2)]), act("restart", [("clean", 2)]), :done])
+  expect "{trimmed(world, ["busy"], plan)}"
+    == "0: drain (drained -> 1)\n1: restart (clean -> 2)\n2: done"
+}
+
+test "a step that changes the state goes if the plan works without it" {
+  var world = router()
+  world.add("dump", from: "hung", to: "dumped", seen: "deadlock")
+  world.add("reboot", from: "dumped", to: "ok", seen: "green")
+  plan =
+    plan_of([act("dump", [("deadlock", 1), ("fine", 2)]), act("reboot", [("green", 2)]), :done])
+  expect "{trimmed(world, ["hung"], plan)}" == "0: reboot (green -> 1)\n1: done"
+}
+
+test "when such a step goes, so does what was only there to deal with its effects" {
+  var world = router()
+  for to in ["hung", "unplugged"] { world.add("tug cable", from: "hung", to, seen: "loose") }
+  plan = plan_of([
+    act("tug cable", [("loose", 1), ("firm", 4)]),
+    act("look", [("dark", 2), ("amber", 3)]),
+    act("plug in", [("amber", 3), ("green", 4)]),
+    act("reboot", [("green", 4)]),
+    :done,
+  ])
+
+  expect "{trimmed(world, ["hung"], plan)}" == "0: reboot (green -> 1)\n1: done"
+}

@@ -7,6 +7,7 @@ type Visit<Observation: Key + Copy + Owned> {
   is_reached: Bool,
   seen: Set<Observation> = Set(),
   changes_state: Bool = false,
+  sure_next: Size? = none,  // Where it leads, if it has several branches and only one is taken.
 }
 
 // Returns a visit for each step of a plan that's known to have no flaw.
@@ -49,5 +50,6 @@ fn World.visit(
     }
   }
 
+  if branches.size > 1 and visit.seen.size == 1 { visit.sure_next = branches[visit.seen.key_at(0)] }
   visit
 }
