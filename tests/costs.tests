@@ -5,7 +5,7 @@ import lookfirst { Plan, Step, World }
 import random
 import tasks { Limits }
 
-test "checking or pricing a long plan from many starts takes little memory" {
+test "checking, pricing or trimming a long plan from many starts takes little memory" {
   // Counting down far enough gets to 0 from anywhere.
   count = 1500
   var world = World<Int, Int, Int>.new([0])
@@ -19,6 +19,8 @@ test "checking or pricing a long plan from many starts takes little memory" {
   expect flaw is none
   pricing = tasks.isolated(limits: Limits { memory: 4 << 20 }, () => world.price(starts, plan))
   expect pricing == :price(count)
+  trimming = tasks.isolated(limits: Limits { memory: 4 << 20 }, () => world.trim(starts, plan))
+  expect trimming is :plan(trimmed) and trimmed.steps == plan.steps
 }
 
 test "a check's memory doesn't grow with the plan's length, whatever its branches and its verdict" {

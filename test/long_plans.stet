@@ -1,0 +1,72 @@
+// Trims very long and very wide plans, and prints how long each took beside checking it.
+
+import lookfirst { Plan, Step, World }
+
+type Named = World<Text, Text, Text>
+
+fn act(action: Text, branches: List<(Text, Size)>) -> Step<Text, Text> {
+  :act(action, Map.of_pairs(branches))
+}
+
+fn router() -> Named {
+  var world = Named.new(["ok"])
+  world.add("look", from: "hung", to: "hung", seen: "amber")
+  world.add("look", from: "unplugged", to: "unplugged", seen: "dark")
+  world.add("reboot", from: "hung", to: "ok", seen: "green")
+  world.add("plug in", from: "unplugged", to: "ok", seen: "green")
+  world.add("plug in", from: "unplugged", to: "hung", seen: "amber")
+  world
+}
+
+// The router's plan, after taking this action 100,000 times.
+fn long_plan(action: Text) -> Plan<Text, Text> {
+  count = 100_000
+  var steps = List.filled_by(count, at => act(action, [("dark", at + 1), ("amber", at + 1)]))
+  steps.push(act("look", [("dark", count + 1), ("amber", count + 2)]))
+  steps.push(act("plug in", [("amber", count + 2), ("green", count + 3)]))
+  steps.push(act("reboot", [("green", count + 3)]))
+  steps.push(:done)
+  Plan.of(steps) else panic("the steps lead forward")
+}
+
+fn expect_trimmed(name: Str, world: Named, starts: [Text], plan: Plan<Text, Text>, expected: Str) {
+  began = Clock.monotonic()
+  if world.find_flaw(starts, plan) is not none { panic("the plan should work") }
+  checked = Clock.monotonic()
+  :plan(trimmed) = world.trim(starts, plan) else panic("the plan should be trimmed")
+  taken = Clock.monotonic() - checked
+  Console.print("{name}: {taken.ms()} ms, and {(checked - began).ms()} ms to check")
+  if "{trimmed}" != expected { panic("the trimmed plan is wrong") }
+  if taken > 10s { panic("trimming took over 10 seconds") }
+}
+
+// One step reads a code that names the fault, and each fault has a repair of its own.
+fn trim_fault_codes(count: Size) {
+  faults = List.filled_by(count, fault => "{fault}")
+  var world = Named.new(["ok"])
+  var steps = [act("read", List.filled_by(count, at => (copy faults[at], Size(at + 1))))].list()
+  for fault in faults {
+    world.add("read", from: fault, to: fault, seen: fault)
+    world.add("fix {fault}", from: fault, to: "ok", seen: "-")
+    steps.push(act("fix {fault}", [("-", count + 1)]))
+  }
+
+  steps.push(:done)
+  plan = Plan.of(steps) else panic("the steps lead forward")
+  expect_trimmed("every code", world, faults, plan, "{plan}")
+  expect_trimmed("one code", world, ["7"], plan, "0: fix 7 (- -> 1)\n1: done")
+}
+
+fn main() {
+  just_reboot = "0: reboot (green -> 1)\n1: done"
+  looks = long_plan("look")
+  expect_trimmed("known looks", router(), ["hung"], looks, just_reboot)
+  expect_trimmed("needed looks", router(), ["hung", "unplugged"], looks, "{looks}")
+
+  var world = router()
+  world.add("toggle", from: "hung", to: "unplugged", seen: "dark")
+  world.add("toggle", from: "unplugged", to: "hung", seen: "amber")
+  expect_trimmed("needless changes", world, ["hung"], long_plan("toggle"), just_reboot)
+
+  trim_fault_codes(200_000)
+}
