@@ -3,3 +3,4 @@
 pub module
 
 part world, cost, plan, check, price, trap, floor, points, solve, solve_cheapest, visits, trim
+part proofs/trim

@@ -111,3 +111,15 @@ pub fn cheapest_is_not_undercut(
   :price(rival_price) = world.price(starts, rival) else return true
   price <= rival_price
 }
+
+// A trimmed plan can be trimmed again to the same starts, and that changes nothing.
+pub fn trimming_again_changes_nothing(
+  world: World<Text, Text, Text>,
+  starts: [Text],
+  plan: Plan<Text, Text>,
+) -> Bool {
+  claim if not starts.is_empty() { succeeds and result }
+
+  :plan(once) = world.trim(starts, plan) else return true
+  world.trim(starts, once) is :plan(twice) and twice.steps == once.steps
+}

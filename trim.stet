@@ -6,6 +6,16 @@ pub type Trimming<State, Action: Key + Copy + Owned, Observation: Key + Copy + O
   | plan(Plan<Action, Observation>)
   | flaw(Flaw<State, Observation>)
 
+// Whether every step and branch of a plan is taken by some run from the starts.
+pub spec fn World.uses_all(self, starts: [State], plan: Plan<Action, Observation>) -> Bool {
+  every at, step in plan.steps {
+    @may_visit(starts, plan, at)
+      and if step is :act(_, branches) {
+        every seen, _ in branches { @may_see(starts, plan, at, seen) }
+      }
+  }
+}
+
 // Returns a plan without the steps and branches that no run from these starts takes, or the plan's
 // flaw if it has one. It fails with `:no_starts` if there are none.
 //
@@ -16,19 +26,61 @@ pub fn World.trim(
   starts: [State],
   plan: Plan<Action, Observation>,
 ) -> Trimming<State, Action, Observation> fails SolveError {
+  claim if starts.is_empty() { fails :no_starts } else { succeeds }
+  claim if succeeds {
+    (result is :plan(_)) == every start in starts { @works_from(plan, 0, start) }
+  }
+
+  claim if succeeds and result is :flaw(flaw) {
+    @may_come_to(starts, plan, flaw.step, flaw.state)
+      and @goes_wrong(plan, flaw.step, flaw.state, flaw.reason)
+  }
+
+  // Trimming never breaks a plan, and leaves nothing idle.
+  claim if succeeds and result is :plan(trimmed) {
+    @uses_all(starts, trimmed) and every start in starts { @works_from(trimmed, 0, start) }
+  }
+
+  // A plan with nothing idle is left as it is.
+  claim if succeeds and result is :plan(trimmed) and @uses_all(starts, plan) {
+    trimmed.steps == plan.steps
+  }
+
   if @find_flaw(starts, plan) is some(flaw) { return :flaw(flaw) }
   visits = @visits(starts, plan)
 
   // Knowing what a step will show doesn't mean that the plan can do without what it does.
   if visits.any(visit => visit.sure_next is not none and visit.changes_state) {
-    shorter = plan.cut(visits, :looks_and_changes)
+    proof @all_stay_if_all_used(starts, plan, visits)
+    shorter = plan.cut(visits, lay_out(visits, :looks_and_changes))
     if @find_flaw(starts, shorter) is none {
       // Its steps are now taken in other states, which may need fewer branches.
-      return :plan(shorter.cut(@visits(starts, shorter), :looks))
+      return :plan(@trim_looks(starts, shorter, @visits(starts, shorter)))
     }
   }
 
-  :plan(plan.cut(visits, :looks))
+  :plan(@trim_looks(starts, plan, visits))
+}
+
+// Trims a plan, but skips only looks. That needs no check, since each step that stays is taken in
+// just the states that it was before.
+fn World.trim_looks(
+  self,
+  starts: [State],
+  plan: Plan<Action, Observation>,
+  visits: [Visit<Observation>],
+) -> Plan<Action, Observation> {
+  proved require @are_visits(starts, plan, visits),
+    every start in starts { @works_from(plan, 0, start) }
+
+  claim @uses_all(starts, result) and every start in starts { @works_from(result, 0, start) }
+  claim if @uses_all(starts, plan) { result.steps == plan.steps }
+
+  proof @all_stay_if_all_used(starts, plan, visits)
+  layout = lay_out(visits, :looks)
+  trimmed = plan.cut(visits, layout)
+  proof Cut { world: self, starts, plan, visits, layout, trimmed }.works_and_is_all_used()
+  trimmed
 }
 
 // Which to skip, of the steps whose branch is known. A look is one that leaves the state as it is.
@@ -39,30 +91,107 @@ fn Visit.shortcut(self, skipping: Skipping) -> Size? {
   if @changes_state and skipping is :looks { none } else { @sure_next }
 }
 
-// Returns the steps and branches that the visits use, in the same order.
-fn Plan.cut(self, visits: [Visit<Observation>], skipping: Skipping) -> Plan<Action, Observation> {
-  require visits.size == @steps.size
+fn Visit.stays(self, skipping: Skipping) -> Bool { @is_reached and @shortcut(skipping) is none }
 
-  // A branch that led to the step `at` will lead to `places[at]`.
-  var places = List.filled(@steps.size, Size(0)), kept = List<Size>()
+// The positions of the steps that stay. A branch that led to the step `at` will lead to
+// `places[at]`.
+type Layout { kept: List<Size>, places: List<Size> }
+
+spec fn is_layout<Observation: Key + Copy + Owned>(
+  layout: Layout,
+  visits: [Visit<Observation>],
+  skipping: Skipping,
+) -> Bool {
+  layout.places.size == visits.size
+    and (every place, at in layout.kept {
+      at < visits.size and visits[at].stays(skipping) and layout.places[at] == place
+    })
+    and every at, visit in visits {
+      if visit.shortcut(skipping) is some(next) {
+        at < next < visits.size and layout.places[at] == layout.places[next]
+      } else {
+        not visit.is_reached or layout.kept.get(layout.places[at]) == at
+      }
+    }
+}
+
+fn lay_out<Observation: Key + Copy + Owned>(
+  visits: [Visit<Observation>],
+  skipping: Skipping,
+) -> Layout {
+  spec is_forward = every at, visit in visits {
+    if visit.sure_next is some(next) { at < next < visits.size }
+  }
+
+  claim if is_forward { is_layout(result, visits, skipping) }
+  claim if (every visit in visits { visit.stays(skipping) }) {
+    result.kept.size == visits.size and every at, place in result.places { place == at }
+  }
+
+  var places = List.filled(visits.size, Size(0)), kept = List<Size>()
   for at, visit in visits {
-    if visit.is_reached and visit.shortcut(skipping) is none {
+    invariant every place, earlier in kept {
+      earlier < at and visits[earlier].stays(skipping) and places[earlier] == place
+    }
+
+    invariant every earlier in 0..at {
+      if visits[earlier].stays(skipping) { kept.get(places[earlier]) == earlier }
+    }
+
+    invariant if (every other in visits { other.stays(skipping) }) {
+      kept.size == at and every earlier in 0..at { places[earlier] == earlier }
+    }
+
+    if visit.stays(skipping) {
       places[at] = kept.size
       kept.push(at)
     }
   }
 
   // Going backward passes over any number of skipped steps in a row.
+  spec numbered = places
   for at, visit in reverse visits {
+    invariant every other in 0..visits.size {
+      if visits[other].stays(skipping) { places[other] == numbered[other] }
+    }
+
+    invariant every later in at..visits.size {
+      if is_forward and visits[later].shortcut(skipping) is some(next) {
+        places[later] == places[next]
+      }
+    }
+
     if visit.shortcut(skipping) is some(next) { places[at] = places[next] }
   }
 
-  Plan.of(kept.map(at => @steps[at].cut(visits[at].seen, places)))
+  Layout { kept, places }
+}
+
+// Returns the steps that stay, with the branches that their visits take.
+fn Plan.cut(self, visits: [Visit<Observation>], layout: Layout) -> Plan<Action, Observation> {
+  claim result.is_cut_from(self, visits, layout)
+
+  Plan.of(layout.kept.map(at => @steps[at].cut(visits[at].seen, layout.places)))
     else panic("the steps keep their order")
+}
+
+spec fn Plan.is_cut_from(
+  self,
+  plan: Plan<Action, Observation>,
+  visits: [Visit<Observation>],
+  layout: Layout,
+) -> Bool {
+  @steps.size == layout.kept.size and every place, at in layout.kept {
+    at < plan.steps.size
+      and at < visits.size
+      and @steps[place].is_cut_from(plan.steps[at], visits[at].seen, layout.places)
+  }
 }
 
 // Returns the step with just these branches, each leading to its new place.
 fn Step.cut(self, taken: Set<Observation>, places: [Size]) -> Step<Action, Observation> {
+  claim result.is_cut_from(self, taken, places)
+
   :act(action, branches) = self else return :done
   var left = Map<Observation, Size>()
   for seen, next in branches {
@@ -70,4 +199,20 @@ fn Step.cut(self, taken: Set<Observation>, places: [Size]) -> Step<Action, Obser
   }
 
   :act(action, left)
+}
+
+spec fn Step.is_cut_from(
+  self,
+  step: Step<Action, Observation>,
+  taken: Set<Observation>,
+  places: [Size],
+) -> Bool {
+  :act(action, branches) = step else return self is :done
+  self is :act(same, left) and same == action and every seen: Observation {
+    if taken.has(seen) and branches.get(seen) is some(next) {
+      next < places.size and left.get(seen) == places[next]
+    } else {
+      not left.has(seen)
+    }
+  }
 }
