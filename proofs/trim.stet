@@ -128,8 +128,6 @@ proof fn Cut.works_and_is_all_used(self) {
     every seen: Observation {
       if @visits[at].seen.has(seen) { @world.may_see(@starts, @trimmed, place, seen) }
     }
-  } by {
-    prove @world.may_see(@starts, @plan, at, seen)
   }
 }
 
