@@ -97,6 +97,7 @@ fn Visit.stays(self, skipping: Skipping) -> Bool { @is_reached and @shortcut(ski
 // `places[at]`.
 type Layout { kept: List<Size>, places: List<Size> }
 
+// Whether each step that stays has a place of its own, and a skipped one has that of its shortcut.
 spec fn is_layout<Observation: Key + Copy + Owned>(
   layout: Layout,
   visits: [Visit<Observation>],
@@ -115,6 +116,7 @@ spec fn is_layout<Observation: Key + Copy + Owned>(
     }
 }
 
+// Numbers the steps that stay from 0, in the order that they had.
 fn lay_out<Observation: Key + Copy + Owned>(
   visits: [Visit<Observation>],
   skipping: Skipping,

@@ -33,6 +33,7 @@ type Visit<Observation: Key + Copy + Owned> {
   sure_next: Size? = none,  // Where it leads, if it has several branches and only one is taken.
 }
 
+// Whether a visit describes what the runs from the starts do at the step `at`.
 spec fn World.is_visit(
   self,
   starts: [State],
@@ -100,7 +101,7 @@ fn World.visits(
       }
     }
 
-    // As in `find_flaw`, a step's states aren't kept once it has been taken.
+    // Branches only lead forward, so this step's set is complete.
     prove every earlier in 0..at {
       every before: State {
         every state: State {
@@ -116,6 +117,7 @@ fn World.visits(
       possible[at].has(state) == @may_come_to(starts, plan, at, state)
     }
 
+    // As in `find_flaw`, a step's states aren't kept once it has been taken.
     states = replace(edit possible[at], Set()).keys()
     prove every state: State { states.has(state) == @may_come_to(starts, plan, at, state) }
     visits.push(@visit(plan, at, states, edit possible))

@@ -74,7 +74,6 @@ proof fn Cut.still_works(self, at: Int, state: State) {
   }
 }
 
-// No run comes to a place before that of step 0, so that's where the trimmed plan begins.
 proof fn Cut.still_comes_to(self, at: Int, state: State) {
   require @is_valid(), @world.may_come_to(@starts, @plan, at, state)
   decreases at
@@ -94,6 +93,9 @@ proof fn Cut.still_comes_to(self, at: Int, state: State) {
   }
 }
 
+// Whether the trimmed plan comes to this step's place in this state, given that step 0's place
+// is 0. That follows in turn, since no run comes to a place before step 0's, and some run comes
+// to 0.
 spec fn Cut.arrives(self, at: Int, state: State) -> Bool {
   0 <= at < @layout.places.size
     and @layout.places[0] <= @layout.places[at]
