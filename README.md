@@ -105,6 +105,30 @@ fn main() {
 - A `:cheapest` plan is cheapest at every point, so a mild fault doesn't get a slow repair because another is slower still. Among such plans, it has at every point the fewest actions left at worst.
 - `:best_so_far` is never dearer than `solve`'s plan. A larger limit never gives a higher price, or turns `:cheapest` into `:best_so_far`.
 
+## Trimming a plan
+If an alert rules out most of the starts, `trim` cuts the plan that you have down to those that are left, with no new search. With the world and the plan from the first example:
+
+```stet
+match world.trim(["unplugged"], plan) {
+  :plan(trimmed) => Console.print("{trimmed}")
+  :flaw(flaw) => Console.print("the plan goes wrong at step {flaw.step}")
+}
+```
+```text
+0: plug in (amber -> 1, green -> 2)
+1: reboot (green -> 2)
+2: done
+```
+
+`world.trim(starts, plan)` takes any plan, and leaves it unchanged. It returns `:flaw(flaw)` where `price` would, and fails with `:no_starts` if the list is empty. It ignores costs.
+
+- Steps and branches that no run from the starts takes go. The rest keep their order, and are numbered from 0.
+- A step that had several branches and has one left goes too, since you know what it will show. One that only ever had one branch stays.
+- **A trimmed plan still works.** You may know that a reboot will show green, and still need the reboot. So if the plan wouldn't work with all such steps gone, those that can change the state stay, with their one branch.
+- Trimming knows only the effects that your world lists. If a step matters for another reason, such as saving a log, make that part of the state and the goal.
+
+Its time grows as `find_flaw`'s does, and is three or four times as long. A plan of 100,000 steps takes under a tenth of a second (test/long_plans.stet).
+
 ## Speed
 The search tries small sets near the goal first, and gives up on any set that contains one with no plan. Bisecting 1,000 faults with 999 tests takes under a second, as does finding that one missing test makes it impossible. A machine with 16 parts, in any of 65,536 states, takes about 3 seconds. test/large.stet has these and others.
 
@@ -142,6 +166,7 @@ These are proved outright:
 - The answer is `:unresolved_among` exactly when one of narrowing's searches ran out of sets. That never happens with no `max_sets`, or for a group of one.
 - No run of a plan from the starts costs more than its price, and some run costs exactly that, where each action costs what `world.cost` says. That holds for `price`, and for the price that comes with either kind of plan from `solve_cheapest`. `price` fails exactly when there are no starts, and otherwise gives a flaw exactly when the plan has one.
 - `solve_cheapest` never answers `:best_so_far` without a limit.
+- A trimmed plan works from every one of the starts, and each of its steps and branches is taken by some run from them. A plan that's like that already keeps all its steps and branches, so trimming again removes nothing. `trim` fails exactly when there are no starts, and otherwise gives a flaw exactly when the plan has one. That flaw can really happen.
 - A cost is refused exactly when it's out of range or names what hasn't been listed, and then nothing changes. Otherwise that cost is recorded, and no other changes. `add` changes no cost.
 - A world's goals are those that it was made with. `add` records the outcome that it's given, and changes no other outcome or goal.
 
@@ -155,6 +180,7 @@ The code is generic, and each proof is checked for particular types: Int, Text o
 - That the search does no more work on a branch once it's settled, and that a long plan or a state with very many actions doesn't take undue memory or time.
 - That the search for the cheapest plan ends, with an answer that passes its check and has the fewest actions at every point. It's compared with a model on 2,000 small worlds, from every set of starts.
 - That at each limit `solve_cheapest` fails or names starts just as `solve` does, that it's never dearer than `solve`, that both of its searches share the limit, and that a larger limit never raises the price or loses the mark.
+- That trimming drops just the steps that it should, keeps the order of steps and branches, names the same flaw as `price`, doesn't panic, and takes little time and memory. It's compared with a model on 2,000 random plans, from every set of starts.
 - That `world.cost` picks the observation's cost, or else the action's, or else 1, and which error a refused cost gets.
 - That listing a start or an outcome twice changes nothing.
 - That the scripts in proved.stet notice when they fail or overspend.
