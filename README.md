@@ -159,16 +159,19 @@ The search's answers aren't proved right. **Each is checked on every call,** aga
 
 These are proved outright:
 - `find_flaw` fails exactly when there are no starts. Otherwise it returns none exactly when the plan works from every start. A flaw that it names can really happen: some start can lead to that step in that state, and the plan goes wrong there for that reason.
-- `plan.depth()` is the number of actions on the longest path. It and `find_flaw` always end, and never panic.
+- `plan.depth()` is the number of actions on the longest path.
 - A run starts at step 0, gives its step's action, and takes the branch for what it observes. If there's no such branch, it stays where it is, and its error names that step.
 - `Plan.of` accepts exactly the lists that have a step, and whose branches all lead to a later one.
-- The search's count of the sets that it has met never passes `max_sets`, narrowing included, and never goes down. `solve` fails with `:too_many_sets` only when that count has reached `max_sets`. The count is of the sets that the search keeps in its table, and not those that it only weighs, so it doesn't bound time or memory.
-- The answer is `:unresolved_among` exactly when one of narrowing's searches ran out of sets. That never happens with no `max_sets`, or for a group of one.
-- No run of a plan from the starts costs more than its price, and some run costs exactly that, where each action costs what `world.cost` says. That holds for `price`, and for the price that comes with either kind of plan from `solve_cheapest`. `price` fails exactly when there are no starts, and otherwise gives a flaw exactly when the plan has one.
+- `solve` never puts more than `max_sets` sets of states in its search's table, counted over the whole call, and fails with `:too_many_sets` only on reaching that limit. Sets that it only weighs aren't counted, so this doesn't bound time or memory.
+- `solve` answers `:unresolved_among` exactly when the limit runs out while it's finding which starts are to blame. That never happens with no `max_sets`, or for a group of one.
+- No run of a plan from the starts costs more than its price, and some run costs exactly that. That holds for `price` and for both kinds of plan from `solve_cheapest`. Each action costs what `world.cost` says, and it's only tested that this is the cost that you gave.
 - `solve_cheapest` never answers `:best_so_far` without a limit.
-- A trimmed plan works from every one of the starts, and each of its steps and branches is taken by some run from them. A plan that's like that already keeps all its steps and branches, so trimming again removes nothing. `trim` fails exactly when there are no starts, and otherwise gives a flaw exactly when the plan has one. That flaw can really happen.
+- A trimmed plan works from every one of the starts, and each of its steps and branches is taken by some run from them. Trimming it again, to the same starts, removes nothing. It's only tested that it's still your plan, with just the right steps gone.
+- `price` and `trim` fail exactly when there are no starts. Otherwise they give a flaw exactly when the plan has one, and that flaw can really happen.
 - A cost is refused exactly when it's out of range or names what hasn't been listed, and then nothing changes. Otherwise that cost is recorded, and no other changes. `add` changes no cost.
 - A world's goals are those that it was made with. `add` records the outcome that it's given, and changes no other outcome or goal.
+
+`find_flaw` and `plan.depth()` are also proved to end, and never to panic. For the other calls, the proofs cover only what happens if the call comes back, with an answer or a failure.
 
 The code is generic, and each proof is checked for particular types: Int, Text or the demo's variants. Two more rules are kept by the compiler. Branches depend only on what was observed, because a plan and a run hold no states. And the same input gives the same answer, because neither search may use a port, such as a clock.
 
