@@ -193,3 +193,69 @@ test "when such a step goes, so does what was only there to deal with its effect
 
   expect "{trimmed(world, ["hung"], plan)}" == "0: reboot (green -> 1)\n1: done"
 }
+
+test "a quick repair stays, though the last resort would do without it" {
+  var world = Named.new(["ok"])
+  for to in ["ok", "hung"] { world.add("reboot", from: "hung", to, seen: "sent") }
+  world.add("reboot", from: "off", to: "off", seen: "refused")
+  world.add("ping", from: "ok", to: "ok", seen: "reply")
+  world.add("ping", from: "hung", to: "hung", seen: "timeout")
+  world.add("reimage", from: "hung", to: "ok", seen: "-")
+  world.add("power", from: "off", to: "ok", seen: "-")
+  world.set_cost("reboot", 5)
+  world.set_cost("reimage", 240)
+  plan = plan_of([
+    act("reboot", [("sent", 1), ("refused", 3)]),
+    act("ping", [("reply", 4), ("timeout", 2)]),
+    act("reimage", [("-", 4)]),
+    act("power", [("-", 4)]),
+    :done,
+  ])
+
+  expect "{trimmed(world, ["hung"], plan)}" == """
+    0: reboot (sent -> 1)
+    1: ping (reply -> 3, timeout -> 2)
+    2: reimage (- -> 3)
+    3: done
+    """
+  expect "{trimmed(world, ["off"], plan)}" == "0: power (- -> 1)\n1: done"
+}
+
+test "a reset that spares one of two swaps stays, so the price doesn't rise" {
+  var world = Named.new(["ok"])
+  world.add("reset", from: "ok", to: "ok", seen: "idle")
+  for (disk, other) in [("a", "b"), ("b", "a")] {
+    world.add("reset", from: "both", to: disk, seen: "sent")
+    for state in ["both", "a", "b", "ok"] {
+      seen = if state == "both" or state == disk { "bad" } else { "good" }
+      world.add("test {disk}", from: state, to: state, seen)
+    }
+
+    world.add("swap {disk}", from: "both", to: other, seen: "-")
+    world.add("swap {disk}", from: disk, to: "ok", seen: "-")
+    world.set_cost("swap {disk}", 60)
+  }
+
+  plan = plan_of([
+    act("reset", [("sent", 1), ("idle", 5)]),
+    act("test a", [("bad", 2), ("good", 3)]),
+    act("swap a", [("-", 3)]),
+    act("test b", [("bad", 4), ("good", 5)]),
+    act("swap b", [("-", 5)]),
+    :done,
+  ])
+
+  shorter = trimmed(world, ["both"], plan)
+  expect world.price(["both"], shorter) == :price(63)
+  expect "{shorter}" == "{plan}".replace(", idle -> 5", "")
+}
+
+test "a busy server is still drained before it's restarted" {
+  var world = Named.new(["ok"])
+  world.add("drain", from: "busy", to: "idle", seen: "drained")
+  for from in ["busy", "idle"] { world.add("restart", from, to: "ok", seen: "-") }
+  restart = each(act("restart", [("-", 2)]), act("restart", [("-", 2), ("amber", 2)]))
+  plan = plan_of([act("drain", [("drained", 1), ("green", 2)]), restart, :done])
+  expect "{trimmed(world, ["busy"], plan)}"
+    == "0: drain (drained -> 1)\n1: restart (- -> 2)\n2: done"
+}
