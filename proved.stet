@@ -123,3 +123,16 @@ pub fn trimming_again_changes_nothing(
   :plan(once) = world.trim(starts, plan) else return true
   world.trim(starts, once) is :plan(twice) and twice.steps == once.steps
 }
+
+// A trimmed plan's price is no higher than the original's, from the same starts.
+pub fn trimming_never_raises_the_price(
+  world: World<Text, Text, Text>,
+  starts: [Text],
+  plan: Plan<Text, Text>,
+) -> Bool {
+  claim if not starts.is_empty() { succeeds and result }
+
+  :price(before) = world.price(starts, plan) else return true
+  :plan(trimmed) = world.trim(starts, plan) else return false
+  world.price(starts, trimmed) is :price(after) and after <= before
+}

@@ -16,6 +16,38 @@ pub spec fn World.uses_all(self, starts: [State], plan: Plan<Action, Observation
   }
 }
 
+// Whether every run of `trimmed` from its step `place`, with the world in this state, is a run of
+// `plan` from its step `at`, less some steps at which no outcome changes the state.
+pub spec fn World.runs_as(
+  self,
+  trimmed: Plan<Action, Observation>,
+  place: Int,
+  plan: Plan<Action, Observation>,
+  at: Int,
+  state: State,
+) -> Bool {
+  decreases plan.steps.size - at
+
+  if not (0 <= at < plan.steps.size and 0 <= place < trimmed.steps.size) { return false }
+  :act(action, branches) = plan.steps[at] else return trimmed.steps[place] is :done
+  if @outcomes(state, action).size == 0 { return false }
+  is_taken = trimmed.steps[place] is :act(same, left)
+    and same == action
+    and every outcome in @outcomes(state, action) {
+      branches.get(outcome.seen) is some(next)
+        and next > at
+        and left.get(outcome.seen) is some(later)
+        and @runs_as(trimmed, later, plan, next, outcome.state)
+    }
+
+  is_taken or every outcome in @outcomes(state, action) {
+    outcome.state == state
+      and branches.get(outcome.seen) is some(next)
+      and next > at
+      and @runs_as(trimmed, place, plan, next, state)
+  }
+}
+
 // Returns a plan without the steps and branches that no run from these starts takes, or the plan's
 // flaw if it has one. It fails with `:no_starts` if there are none.
 //
@@ -39,6 +71,17 @@ pub fn World.trim(
   // Trimming never breaks a plan, and leaves nothing idle.
   claim if succeeds and result is :plan(trimmed) {
     @uses_all(starts, trimmed) and every start in starts { @works_from(trimmed, 0, start) }
+  }
+
+  // No repair or precaution is lost, and any budget that was enough still is.
+  claim if succeeds and result is :plan(trimmed) {
+    every start in starts { @runs_as(trimmed, 0, plan, 0, start) }
+  }
+
+  claim if succeeds and result is :plan(trimmed) {
+    every budget: Int {
+      if @all_stay_within(plan, 0, starts, budget) { @all_stay_within(trimmed, 0, starts, budget) }
+    }
   }
 
   // A plan with nothing idle is left as it is.
