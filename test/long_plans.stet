@@ -18,9 +18,8 @@ fn router() -> Named {
   world
 }
 
-// The router's plan, after taking this action 100,000 times.
-fn long_plan(action: Text) -> Plan<Text, Text> {
-  count = 100_000
+// The router's plan, after taking this action many times.
+fn long_plan(action: Text, count: Size = 100_000) -> Plan<Text, Text> {
   var steps = List.filled_by(count, at => act(action, [("dark", at + 1), ("amber", at + 1)]))
   steps.push(act("look", [("dark", count + 1), ("amber", count + 2)]))
   steps.push(act("plug in", [("amber", count + 2), ("green", count + 3)]))
@@ -57,6 +56,27 @@ fn trim_fault_codes(count: Size) {
   expect_trimmed("one code", world, ["7"], plan, "0: fix 7 (- -> 1)\n1: done")
 }
 
+// A reset brings 10,000 faults down to the router's two, ahead of 100,000 looks.
+fn trim_after_reset() {
+  faults = List.filled_by(10_000, fault => "f{fault}")
+  var world = router()
+  world.add("reset", from: "glitch", to: "ok", seen: "green")
+  for at, fault in faults {
+    world.add("look", from: fault, to: fault, seen: "amber")
+    world.add(
+      "reset",
+      from: fault,
+      to: if at % 2 == 0 { "hung" } else { "unplugged" },
+      seen: "beep",
+    )
+  }
+
+  var steps = copy long_plan("look", 100_001).steps
+  steps[0] = act("reset", [("beep", 1), ("green", 100_004)])
+  plan = Plan.of(steps) else panic("the steps lead forward")
+  expect_trimmed("after a reset", world, faults, plan, "{plan}".replace("1, green -> 100004", "1"))
+}
+
 fn main() {
   just_reboot = "0: reboot (green -> 1)\n1: done"
   looks = long_plan("look")
@@ -69,4 +89,5 @@ fn main() {
   expect_trimmed("needless changes", world, ["hung"], long_plan("toggle"), just_reboot)
 
   trim_fault_codes(200_000)
+  trim_after_reset()
 }
