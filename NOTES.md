@@ -1,14 +1,7 @@
 # Notes
 
 ## Open questions about the spec
-- **Should trimming drop a step that has one branch left, if the plan needs what that step does?** The
-  ticket says that such a step goes. But say that reboot shows green from hung and amber from another
-  fault. Trimmed to hung, the plan would lose its reboot, and say "done" with the router still hung.
-  Rules 1, 3 and 4 outrank that, so for now:
-  - If the plan works with all such steps gone, they all go, as the ticket says.
-  - If it doesn't, those that can change a state that I might be in stay, with their one branch, and
-    the rest go. Some that stay may not be needed, but trying each in turn would take a check for each
-    step, and trimming is to take about as long as one.
+None.
 
 ## Rules that must always hold
 1. If I follow a plan, I end at a goal, whichever listed state I started in and whichever listed
@@ -34,6 +27,8 @@
     a flaw from them, I get that flaw instead.
 14. Every step and branch of a trimmed plan is taken by some run from my starts.
 15. Trimming it again, to the same starts, changes nothing.
+16. Every run of a trimmed plan is a run of the original, less some steps that changed nothing. So
+    trimming never raises the price from my starts.
 
 ## Other rules
 - A plan stops only when every state that's still possible is a goal. Passing through one without
@@ -60,5 +55,3 @@
   ties may go either way, but always the same way.
 - A cost that's out of range is refused as that, even if its action is misspelled too.
 - A cost for an observation belongs to one action, and applies in every state.
-- Dropping a step that changes the state can leave later branches that no run takes any more. Trimming
-  removes those too. A step that this leaves with one branch goes unless it can change the state.

@@ -123,9 +123,9 @@ match world.trim(["unplugged"], plan) {
 `world.trim(starts, plan)` takes any plan, and leaves it unchanged. It returns `:flaw(flaw)` where `price` would, and fails with `:no_starts` if the list is empty. It ignores costs.
 
 - Steps and branches that no run from the starts takes go. The rest keep their order, and are numbered from 0.
-- A step that had several branches and has one left goes too, since you know what it will show. One that only ever had one branch stays.
-- **A trimmed plan still works.** You may know that a reboot will show green, and still need the reboot. So if the plan wouldn't work with all such steps gone, those that can change the state stay, with their one branch.
-- Trimming knows only the effects that your world lists. If a step matters for another reason, such as saving a log, make that part of the state and the goal.
+- A step that had several branches and has one left goes too, if every outcome leaves every state that you might be in there as it is. One that only ever had one branch stays.
+- **Repairs and precautions stay.** A step that can change the state keeps its place, with its one branch, even if the plan would work without it. So trimming never raises the price from your starts.
+- Trimming knows only the effects that your world lists. If a step matters for another reason, such as saving a log, make that part of the state.
 
 Its time grows as `find_flaw`'s does, and is three or four times as long. A plan of 100,000 steps takes under a tenth of a second (test/long_plans.stet).
 
@@ -166,7 +166,8 @@ These are proved outright:
 - `solve` answers `:unresolved_among` exactly when the limit runs out while it's finding which starts are to blame. That never happens with no `max_sets`, or for a group of one.
 - No run of a plan from the starts costs more than its price, and some run costs exactly that. That holds for `price` and for both kinds of plan from `solve_cheapest`. Each action costs what `world.cost` says, and it's only tested that this is the cost that you gave.
 - `solve_cheapest` never answers `:best_so_far` without a limit.
-- A trimmed plan works from every one of the starts, and each of its steps and branches is taken by some run from them. Trimming it again, to the same starts, removes nothing. It's only tested that it's still your plan, with just the right steps gone.
+- A trimmed plan works from every one of the starts, and each of its steps and branches is taken by some run from them. Trimming it again, to the same starts, removes nothing.
+- Every run of a trimmed plan is a run of the original, less some steps that changed nothing, and its price from the starts is no higher. Which of the steps that change nothing go is only tested.
 - `price` and `trim` fail exactly when there are no starts. Otherwise they give a flaw exactly when the plan has one, and that flaw can really happen.
 - A cost is refused exactly when it's out of range or names what hasn't been listed, and then nothing changes. Otherwise that cost is recorded, and no other changes. `add` changes no cost.
 - A world's goals are those that it was made with. `add` records the outcome that it's given, and changes no other outcome or goal.

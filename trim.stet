@@ -51,8 +51,8 @@ pub spec fn World.runs_as(
 // Returns a plan without the steps and branches that no run from these starts takes, or the plan's
 // flaw if it has one. It fails with `:no_starts` if there are none.
 //
-// A step that's left with one of its several branches goes too. But if the plan wouldn't work with
-// all of those gone, the ones that can change the state stay.
+// A step that's left with one of its several branches goes too, but only if every outcome leaves
+// every state that's possible there as it is.
 pub fn World.trim(
   self,
   starts: [State],
@@ -91,50 +91,22 @@ pub fn World.trim(
 
   if @find_flaw(starts, plan) is some(flaw) { return :flaw(flaw) }
   visits = @visits(starts, plan)
-
-  // Knowing what a step will show doesn't mean that the plan can do without what it does.
-  if visits.any(visit => visit.sure_next is not none and visit.changes_state) {
-    proof @all_stay_if_all_used(starts, plan, visits)
-    shorter = plan.cut(visits, lay_out(visits, :looks_and_changes))
-    if @find_flaw(starts, shorter) is none {
-      // Its steps are now taken in other states, which may need fewer branches.
-      return :plan(@trim_looks(starts, shorter, @visits(starts, shorter)))
-    }
-  }
-
-  :plan(@trim_looks(starts, plan, visits))
-}
-
-// Trims a plan, but skips only looks. That needs no check, since each step that stays is taken in
-// just the states that it was before.
-fn World.trim_looks(
-  self,
-  starts: [State],
-  plan: Plan<Action, Observation>,
-  visits: [Visit<Observation>],
-) -> Plan<Action, Observation> {
-  proved require @are_visits(starts, plan, visits),
-    every start in starts { @works_from(plan, 0, start) }
-
-  claim @uses_all(starts, result) and every start in starts { @works_from(result, 0, start) }
-  claim if @uses_all(starts, plan) { result.steps == plan.steps }
-
   proof @all_stay_if_all_used(starts, plan, visits)
-  layout = lay_out(visits, :looks)
+  layout = lay_out(visits)
   trimmed = plan.cut(visits, layout)
-  proof Cut { world: self, starts, plan, visits, layout, trimmed }.works_and_is_all_used()
-  trimmed
+
+  // It needs no check, since each step that stays is taken in just the states that it was before.
+  proof Cut { world: self, starts, plan, visits, layout, trimmed }.is_safe_and_all_used()
+  :plan(trimmed)
 }
 
-// Which to skip, of the steps whose branch is known. A look is one that leaves the state as it is.
-type Skipping = looks | looks_and_changes
-
-// Returns where to go instead, if this visit's step is to be skipped.
-fn Visit.shortcut(self, skipping: Skipping) -> Size? {
-  if @changes_state and skipping is :looks { none } else { @sure_next }
+// Returns where to go instead, if this visit's step is to be skipped. Only a look is, which is a
+// step that changes no state. Any other may be a repair or a precaution.
+fn Visit.shortcut(self) -> Size? {
+  if @changes_state { none } else { @sure_next }
 }
 
-fn Visit.stays(self, skipping: Skipping) -> Bool { @is_reached and @shortcut(skipping) is none }
+fn Visit.stays(self) -> Bool { @is_reached and @shortcut() is none }
 
 // The positions of the steps that stay. A branch that led to the step `at` will lead to
 // `places[at]`.
@@ -144,14 +116,13 @@ type Layout { kept: List<Size>, places: List<Size> }
 spec fn is_layout<Observation: Key + Copy + Owned>(
   layout: Layout,
   visits: [Visit<Observation>],
-  skipping: Skipping,
 ) -> Bool {
   layout.places.size == visits.size
     and (every place, at in layout.kept {
-      at < visits.size and visits[at].stays(skipping) and layout.places[at] == place
+      at < visits.size and visits[at].stays() and layout.places[at] == place
     })
     and every at, visit in visits {
-      if visit.shortcut(skipping) is some(next) {
+      if visit.shortcut() is some(next) {
         at < next < visits.size and layout.places[at] == layout.places[next]
       } else {
         not visit.is_reached or layout.kept.get(layout.places[at]) == at
@@ -160,34 +131,31 @@ spec fn is_layout<Observation: Key + Copy + Owned>(
 }
 
 // Numbers the steps that stay from 0, in the order that they had.
-fn lay_out<Observation: Key + Copy + Owned>(
-  visits: [Visit<Observation>],
-  skipping: Skipping,
-) -> Layout {
+fn lay_out<Observation: Key + Copy + Owned>(visits: [Visit<Observation>]) -> Layout {
   spec is_forward = every at, visit in visits {
     if visit.sure_next is some(next) { at < next < visits.size }
   }
 
-  claim if is_forward { is_layout(result, visits, skipping) }
-  claim if (every visit in visits { visit.stays(skipping) }) {
+  claim if is_forward { is_layout(result, visits) }
+  claim if (every visit in visits { visit.stays() }) {
     result.kept.size == visits.size and every at, place in result.places { place == at }
   }
 
   var places = List.filled(visits.size, Size(0)), kept = List<Size>()
   for at, visit in visits {
     invariant every place, earlier in kept {
-      earlier < at and visits[earlier].stays(skipping) and places[earlier] == place
+      earlier < at and visits[earlier].stays() and places[earlier] == place
     }
 
     invariant every earlier in 0..at {
-      if visits[earlier].stays(skipping) { kept.get(places[earlier]) == earlier }
+      if visits[earlier].stays() { kept.get(places[earlier]) == earlier }
     }
 
-    invariant if (every other in visits { other.stays(skipping) }) {
+    invariant if (every other in visits { other.stays() }) {
       kept.size == at and every earlier in 0..at { places[earlier] == earlier }
     }
 
-    if visit.stays(skipping) {
+    if visit.stays() {
       places[at] = kept.size
       kept.push(at)
     }
@@ -197,16 +165,14 @@ fn lay_out<Observation: Key + Copy + Owned>(
   spec numbered = places
   for at, visit in reverse visits {
     invariant every other in 0..visits.size {
-      if visits[other].stays(skipping) { places[other] == numbered[other] }
+      if visits[other].stays() { places[other] == numbered[other] }
     }
 
     invariant every later in at..visits.size {
-      if is_forward and visits[later].shortcut(skipping) is some(next) {
-        places[later] == places[next]
-      }
+      if is_forward and visits[later].shortcut() is some(next) { places[later] == places[next] }
     }
 
-    if visit.shortcut(skipping) is some(next) { places[at] = places[next] }
+    if visit.shortcut() is some(next) { places[at] = places[next] }
   }
 
   Layout { kept, places }

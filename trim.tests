@@ -171,16 +171,17 @@ test "a step stays if the next wouldn't be allowed, or would lack a branch, with
     == "0: drain (drained -> 1)\n1: restart (clean -> 2)\n2: done"
 }
 
-test "a step that changes the state goes if the plan works without it" {
+test "a step that changes the state stays, even if the plan would work without it" {
   var world = router()
   world.add("dump", from: "hung", to: "dumped", seen: "deadlock")
   world.add("reboot", from: "dumped", to: "ok", seen: "green")
   plan =
     plan_of([act("dump", [("deadlock", 1), ("fine", 2)]), act("reboot", [("green", 2)]), :done])
-  expect "{trimmed(world, ["hung"], plan)}" == "0: reboot (green -> 1)\n1: done"
+  expect "{trimmed(world, ["hung"], plan)}"
+    == "0: dump (deadlock -> 1)\n1: reboot (green -> 2)\n2: done"
 }
 
-test "when such a step goes, so does what was only there to deal with its effects" {
+test "so does what's only there to deal with such a step's effects" {
   var world = router()
   for to in ["hung", "unplugged"] { world.add("tug cable", from: "hung", to, seen: "loose") }
   plan = plan_of([
@@ -191,7 +192,7 @@ test "when such a step goes, so does what was only there to deal with its effect
     :done,
   ])
 
-  expect "{trimmed(world, ["hung"], plan)}" == "0: reboot (green -> 1)\n1: done"
+  expect "{trimmed(world, ["hung"], plan)}" == "{plan}".replace(", firm -> 4", "")
 }
 
 test "a quick repair stays, though the last resort would do without it" {

@@ -86,7 +86,13 @@ fn main() {
   var world = router()
   world.add("toggle", from: "hung", to: "unplugged", seen: "dark")
   world.add("toggle", from: "unplugged", to: "hung", seen: "amber")
-  expect_trimmed("needless changes", world, ["hung"], long_plan("toggle"), just_reboot)
+  var toggles = ""
+  for at in 0..100_000 {
+    toggles.add("{at}: toggle ({["dark", "amber"][at % 2]} -> {at + 1})\n")
+  }
+
+  toggles.add("100000: reboot (green -> 100001)\n100001: done")
+  expect_trimmed("known changes", world, ["hung"], long_plan("toggle"), toggles)
 
   trim_fault_codes(200_000)
   trim_after_reset()

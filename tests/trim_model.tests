@@ -25,8 +25,8 @@ fn trail_of(puzzle: Puzzle, starts: [Int], plan: Numbered) -> Trail {
   trail
 }
 
-// Follows the rules for trimming to the letter, unless it's told to spare changes of state.
-fn model_trim(puzzle: Puzzle, starts: [Int], plan: Numbered, spares_changes: Bool) -> Numbered {
+// Follows the rules for trimming to the letter.
+fn model_trim(puzzle: Puzzle, starts: [Int], plan: Numbered) -> Numbered {
   trail = trail_of(puzzle, starts, plan)
   var left = trail.steps.keys().sorted(), first = 0, links = List<(Int, Int, Int)>()
   for at, step in plan.steps {
@@ -39,7 +39,7 @@ fn model_trim(puzzle: Puzzle, starts: [Int], plan: Numbered, spares_changes: Boo
   for at, step in plan.steps {
     :act(_, branches) = step else continue
     [(_, _, next)] = links.filter(link => link.0 == at) else continue
-    if branches.size == 1 or (spares_changes and trail.changes.has(at)) { continue }
+    if branches.size == 1 or trail.changes.has(at) { continue }
     left.retain(other => other != at)
     if first == at { first = next }
     for edit link in links {
@@ -103,7 +103,7 @@ fn expect_fully_trimmed(puzzle: Puzzle, starts: [Int], plan: Numbered) {
   }
 }
 
-test "a plan is trimmed to the letter, unless that would break it or leave it with idle parts" {
+test "a plan is trimmed to the letter" {
   var rng = random.new(17), kinds = Map<Text, Int>()
   for _ in 0..2000 {
     puzzle = forgiving_puzzle(edit rng)
@@ -119,20 +119,19 @@ test "a plan is trimmed to the letter, unless that would break it or leave it wi
 
       :plan(trimmed) = world.trim(starts, plan) else panic("the plan has no flaw")
       expect_fully_trimmed(puzzle, starts, trimmed)
-      literal = model_trim(puzzle, starts, plan, spares_changes: false)
-      cautious = model_trim(puzzle, starts, plan, spares_changes: true)
-      if world.find_flaw(starts, literal) is not none {
-        expect "{trimmed}" == "{cautious}"
-        kinds.increment("needs a change")
-        continue
+      expect "{trimmed}" == "{model_trim(puzzle, starts, plan)}"
+      trail = trail_of(puzzle, starts, plan)
+      for at in trail.steps {
+        :act(_, branches) = plan.steps[at] else continue
+        if branches.size == 1 { continue }
+        if trail.branches.count(branch => branch.0 == at) > 1 {
+          kinds.increment("keeps a choice")
+        } else {
+          kinds.increment(if trail.changes.has(at) { "keeps a change" } else { "loses a look" })
+        }
       }
-
-      expect "{trimmed}" == "{model_trim(puzzle, starts, literal, spares_changes: true)}"
-      if "{trimmed}" != "{literal}" { kinds.increment("is left with idle parts") }
-      if "{literal}" != "{cautious}" { kinds.increment("does without a change") }
-      if "{literal}" == "{cautious}" and trimmed.depth() >= 2 { kinds.increment("loses no change") }
     }
   }
 
-  expect kinds.size == 5 and kinds.all((_, count) => count >= 100)
+  expect kinds.size == 4 and kinds.all((_, count) => count >= 1000)
 }
