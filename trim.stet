@@ -204,9 +204,17 @@ fn Step.cut(self, taken: Set<Observation>, places: [Size]) -> Step<Action, Obser
   claim result.is_cut_from(self, taken, places)
 
   :act(action, branches) = self else return :done
+
+  // There may be far more branches than are taken, and a check never looks at the others.
+  ordered = taken.keys().sorted_by(seen => branches.position(seen) else panic("it has a branch"))
   var left = Map<Observation, Size>()
-  for seen, next in branches {
-    if taken.has(seen) { left[seen] = places[next] }
+  for done, seen in ordered {
+    invariant every other: Observation { left.has(other) == ordered[..done].has(other) }
+    invariant every other, place in left {
+      branches.get(other) is some(next) and places.get(next) == place
+    }
+
+    left[seen] = places[branches[seen]]
   }
 
   :act(action, left)
