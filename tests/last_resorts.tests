@@ -1,6 +1,8 @@
 // The best so far, in worlds that list a dear action which mends everything.
 
-import lookfirst { World }
+import lookfirst { Plan, World }
+import random
+import ./puzzles { Charge, Puzzle, Rule, cost_of, members, random_puzzle_with_costs, world_of }
 
 type Named = World<Int, Text, Bool>
 
@@ -61,4 +63,91 @@ test "a reimage doesn't keep the best so far from swapping just the broken parts
 
   add_last_resort(edit world, "reimage", 240, states, goal: 0)
   expect world.solve_cheapest(states, max_sets: each(10_000, 100_000)) is :best_so_far(_, 24)
+}
+
+// Each last resort is listed anywhere among the other actions, and may be dearer still in a state
+// that nothing leads to.
+fn puzzle_with_last_resorts(edit rng: random.Rng) -> Puzzle {
+  var puzzle = random_puzzle_with_costs(edit rng)
+  for action in 10..11 + rng.below(3) {
+    for from in 0..puzzle.state_count {
+      puzzle.rules.insert(rng.below(puzzle.rules.size + 1), Rule { action, from, to: 0, seen: 0 })
+    }
+
+    puzzle.charges.push(Charge { action, seen: none, cost: [5, 20, 30, 240][rng.below(4)] })
+    if rng.below(3) == 0 {
+      puzzle.rules.push(Rule { action, from: puzzle.state_count, to: 0, seen: 9 })
+      puzzle.charges.push(Charge { action, seen: 9, cost: 500 })
+    }
+  }
+
+  puzzle
+}
+
+fn dearest_outcome(puzzle: Puzzle, action: Int) -> Int {
+  outcomes = puzzle.rules.filter(rule => rule.action == action)
+  outcomes.map(rule => cost_of(puzzle, action, rule.seen)).max() else panic("it's listed")
+}
+
+// Returns the ordinary search's plan, and how many sets that takes.
+fn ordinary_plan(puzzle: Puzzle, starts: [Int]) -> (Plan<Int, Int>, Int)? {
+  world = world_of(puzzle)
+  for max_sets in 0..1 << puzzle.state_count {
+    answer = world.solve(starts, max_sets) catch :too_many_sets(_) { continue }
+    :plan(plan) = answer else return none
+    return (plan, max_sets)
+  }
+
+  panic("the last limit has room for every set")
+}
+
+// Follows the rule's words. Returns the price of each plan that it names, and how many sets the
+// further searches have met by then.
+fn promised_prices(take puzzle: Puzzle, starts: [Int]) -> List<(Int, Int)> {
+  var promises = List<(Int, Int)>(), sets_met = 0
+  while ordinary_plan(puzzle, starts) is some((plan, sets)) {
+    :price(price) = world_of(puzzle).price(starts, plan) else panic("the plan works")
+    if promises.last() is some((before, _)) {
+      if price >= before { break }
+      sets_met += sets
+    }
+
+    promises.push((price, sets_met))
+    var dearest = 0
+    for step in plan.steps {
+      if step is :act(action, _) { dearest = max(dearest, dearest_outcome(puzzle, action)) }
+    }
+
+    puzzle = Puzzle {
+      ..puzzle,
+      rules: puzzle.rules.filter(rule => dearest_outcome(puzzle, rule.action) < dearest),
+      charges: puzzle.charges.filter(charge => dearest_outcome(puzzle, charge.action) < dearest),
+    }
+  }
+
+  promises
+}
+
+test "at each limit, the best so far is no dearer than what's found without the dearest actions" {
+  set_time_limit(120s)
+  var rng = random.new(26), savings = 0, later_savings = 0
+  for _ in 0..1500 {
+    puzzle = puzzle_with_last_resorts(edit rng)
+    world = world_of(puzzle)
+    starts = members(1 + rng.below((1 << puzzle.state_count) - 1))
+    promises = promised_prices(puzzle, starts)
+    var last_price = promises[0].0
+    for max_sets in 0..1 << puzzle.state_count {
+      answer = world.solve_cheapest(starts, max_sets) catch :too_many_sets(_) { continue }
+      :best_so_far(plan, price) = answer else continue
+      expect world.price(starts, plan) == :price(price) and price <= last_price
+      last_price = price
+      due = promises.filter(((_, sets)) => sets <= max_sets)
+      expect due.all(((promised, _)) => price <= promised)
+      savings += Int(due.size > 1)
+      later_savings += Int(due.size > 2)
+    }
+  }
+
+  expect savings >= 1000 and later_savings >= 200
 }
