@@ -48,7 +48,10 @@ None.
 - `max_sets` covers a whole call of `solve`. Narrowing the starts searches again for each group that
   it tries, and a set counts once in each of those searches that meets it.
 - `max_sets` covers a whole call of `solve_cheapest` too. It runs the ordinary search first, and a set
-  that was met there doesn't count again.
+  that was met there doesn't count again. The exception is the searches without last resorts. They
+  share a second allowance, and a set counts once in each of them that meets it.
+- Those searches stop at the first that finds no cheaper plan than the one before. An action's dearest
+  outcome counts even if it's in a state that the starts can't reach.
 - A plan that happens to be cheapest is still `:best_so_far` if the limit kept any action from being
   weighed.
 - Among cheapest plans, the one returned has at every point the fewest actions left at worst. Other

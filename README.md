@@ -104,6 +104,8 @@ fn main() {
 
 - A `:cheapest` plan is cheapest at every point, so a mild fault doesn't get a slow repair because another is slower still. Among such plans, it has at every point the fewest actions left at worst.
 - `:best_so_far` is never dearer than `solve`'s plan. A larger limit never gives a higher price, or turns `:cheapest` into `:best_so_far`.
+- A last resort, such as a reimage, needn't ruin `:best_so_far`. Take `solve`'s plan, and leave out of the world its dearest action and all that cost as much or more, counting each action at its dearest listed outcome. If `solve` finds a cheaper plan in what's left, `:best_so_far` is no dearer than that, and the same rule applies to that plan in turn. These further searches share a second allowance of `max_sets` sets, and stop when it runs out.
+- **`:best_so_far` can still be far from the cheapest,** as when one rare fault does need the reimage, so that it can't be left out.
 
 ## Trimming a plan
 If an alert rules out most of the starts, `trim` cuts the plan that you have down to those that are left, with no new search. With the world and the plan from the first example:
@@ -149,7 +151,7 @@ It has to rule out every other plan, so it handles far smaller worlds than `solv
 | Bisecting 200 faults with 199 tests | 40 s | 800 MB |
 | A plan of 200,000 steps or branches, with no rival | 1 s | |
 
-Even a world of 44 states can be too large, if cheap actions lead among millions of sets and the only way out is dear. The bound of 1,000 + 100 × N is for getting a plan, and not for getting the mark. So set `max_sets` unless you know that the world is small. In that world, 100,000 sets took under a second and a million took 12. As with `solve`, time can grow with the square of the limit.
+Even a world of 44 states can be too large, if cheap actions lead among millions of sets and the only way out is dear. The bound of 1,000 + 100 × N is for getting a plan, and not for getting the mark. So set `max_sets` unless you know that the world is small. In that world, 100,000 sets took under a second and a million took 12. As with `solve`, time can grow with the square of the limit. Each further search for a `:best_so_far` reads the world again, and there can be one for each different cost.
 
 ## What's proved
 The search's answers aren't proved right. **Each is checked on every call,** against the world as you listed it, and `solve` or `solve_cheapest` panics sooner than return one that fails. What's proved is that those checks are enough:
@@ -184,6 +186,7 @@ The code is generic, and each proof is checked for particular types: Int, Text o
 - That the search does no more work on a branch once it's settled, and that a long plan or a state with very many actions doesn't take undue memory or time.
 - That the search for the cheapest plan ends, with an answer that passes its check and has the fewest actions at every point. It's compared with a model on 2,000 small worlds, from every set of starts.
 - That at each limit `solve_cheapest` fails or names starts just as `solve` does, that it's never dearer than `solve`, that both of its searches share the limit, and that a larger limit never raises the price or loses the mark.
+- That `:best_so_far` follows the rule for last resorts, and that the further searches share one allowance. It's compared with a model on 4,000 small worlds, at every limit.
 - That trimming drops just the steps that it should, keeps the order of steps and branches, names the same flaw as `price`, doesn't panic, and takes little time and memory. It's compared with a model on 2,000 random plans, from every set of starts.
 - That `world.cost` picks the observation's cost, or else the action's, or else 1, and which error a refused cost gets.
 - That listing a start or an outcome twice changes nothing.

@@ -2,5 +2,5 @@
 
 pub module
 
-part world, cost, plan, check, price, trap, floor, points, solve, solve_cheapest, visits, trim
-part proofs/trim
+part world, cost, plan, check, price, trap, floor, points, solve, solve_cheapest, last_resorts
+part visits, trim, proofs/trim

@@ -64,7 +64,7 @@ pub fn World.solve(
   if starts.is_empty() { fail :no_starts }
   var numbering = Numbering<State, Action, Observation> { states: Set.of(starts) }
   ids = List.filled_by(numbering.states.size, id => u32(id))
-  graph = numbering.graph_of(self)
+  graph = numbering.graph_of(self, _ => true)
   var search = Search.new(graph, max_sets)
   @checked_answer(starts, ids, numbering, edit search)
 }
@@ -104,9 +104,13 @@ fn number<T: Key + Copy + Owned>(edit known: Set<T>, value: T) -> u32 {
   u32(known.size - 1)
 }
 
-// Numbers all that can be reached from the states that are numbered already, and returns that part
-// of the world.
-fn Numbering.graph_of(edit self, world: World<State, Action, Observation>) -> Graph {
+// Numbers all that can be reached from the states that are numbered already, by the actions that
+// are kept, and returns that part of the world.
+fn Numbering.graph_of(
+  edit self,
+  world: World<State, Action, Observation>,
+  is_kept: fn(Action) -> Bool,
+) -> Graph {
   var is_goal = List<Bool>(), arrows = List<List<Arrow>>()
   while arrows.size < @states.size {
     state = @states.key_at(arrows.size)
@@ -114,6 +118,7 @@ fn Numbering.graph_of(edit self, world: World<State, Action, Observation>) -> Gr
     var row = List<Arrow>()
     if world.moves.get(state) is some(moves) {
       for action, outcomes in moves {
+        if not is_kept(action) { continue }
         for outcome in outcomes {
           row.push(Arrow {
             action: number(edit @actions, action),

@@ -17,7 +17,10 @@ pub type CheapestAnswer<State, Action: Key + Copy + Owned, Observation: Key + Co
 // the fewest actions left at worst.
 //
 // Where `solve` fails or finds no plan with the same `max_sets`, this does the same. If the limit
-// runs out after that, the answer is `:best_so_far`, which is no dearer than `solve`'s plan.
+// runs out after that, the answer is `:best_so_far`, which is no dearer than `solve`'s plan. Nor is
+// it dearer than what `solve` finds without that plan's dearest actions, and so on while the price
+// falls. Those searches share a second allowance of `max_sets`. It can still be far from the
+// cheapest.
 pub fn World.solve_cheapest(
   self,
   starts: [State],
@@ -34,15 +37,21 @@ pub fn World.solve_cheapest(
     @has_no_plan(states) and @has_no_plan(starts) and every state in states { starts.has(state) }
   }
 
-  // Both searches count their sets in one place, against the caller's limit.
-  claim Search.new.calls.size <= 1
-  claim before Search.new(_, limit) { limit == max_sets }
+  // Both searches count their sets in one place, against the caller's limit. Only a best so far
+  // gets a second allowance, which is as large.
+  claim before Search.new(_, limit) {
+    (limit == max_sets and Search.new never called) or CheapestSearch.find_plan returned _
+  }
+
+  claim if succeeds and result is not :best_so_far(_, _) { Search.new.calls.size <= 1 }
+  claim World.without_last_resorts.calls.size <= 1
+  claim before World.without_last_resorts(allowance: allowance) { max_sets == allowance }
   claim if fails and not starts.is_empty() { fails :too_many_sets(met) and max_sets == met }
 
   if starts.is_empty() { fail :no_starts }
   var numbering = Numbering<State, Action, Observation> { states: Set.of(starts) }
   ids = List.filled_by(numbering.states.size, id => u32(id))
-  graph = numbering.graph_of(self)
+  graph = numbering.graph_of(self, _ => true)
   var search = Search.new(graph, max_sets)
   ordinary = match @checked_answer(starts, ids, numbering, edit search) {
     :plan(plan) => plan
@@ -55,10 +64,11 @@ pub fn World.solve_cheapest(
   plan = numbering.plan_of(steps)
   :price(price) = @price(starts, plan) else panic("the search's plan works")
   if cheapest.is_cut_short {
-    // The ordinary search drops needless actions, so its plan may go through sets that it never
-    // met.
-    ordinary_price = @price_of_working(starts, ordinary)
-    if ordinary_price < price { return :best_so_far(ordinary, ordinary_price) }
+    // Even the ordinary plan may be cheaper. That search drops needless actions, so its plan may go
+    // through sets that it never met.
+    rival =
+      @without_last_resorts(starts, ordinary, max_sets else panic("only a limit cuts it short"))
+    if rival.price < price { return :best_so_far(rival.plan, rival.price) }
     return :best_so_far(plan, price)
   }
 

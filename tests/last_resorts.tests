@@ -131,7 +131,7 @@ fn promised_prices(take puzzle: Puzzle, starts: [Int]) -> List<(Int, Int)> {
 test "at each limit, the best so far is no dearer than what's found without the dearest actions" {
   set_time_limit(120s)
   var rng = random.new(26), savings = 0, later_savings = 0
-  for _ in 0..1500 {
+  for _ in 0..4000 {
     puzzle = puzzle_with_last_resorts(edit rng)
     world = world_of(puzzle)
     starts = members(1 + rng.below((1 << puzzle.state_count) - 1))

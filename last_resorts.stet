@@ -1,0 +1,62 @@
+// Doing without last resorts. The ordinary search likes an action that mends everything at once,
+// however dear it is, and a limit may run out before the search for the cheapest plan has a rival.
+
+part of lookfirst
+
+type Priced<Action: Key + Copy + Owned, Observation: Key + Copy + Owned> {
+  plan: Plan<Action, Observation>,
+  price: Int,
+}
+
+// Whether the plan works from every one of the starts, and that's its price.
+spec fn World.is_priced(self, starts: [State], priced: Priced<Action, Observation>) -> Bool {
+  @is_price(starts, priced.plan, priced.price)
+    and every start in starts { @works_from(priced.plan, 0, start) }
+}
+
+// Runs the ordinary search without the plan's dearest action, or any that costs as much, and so on
+// for as long as that gives a cheaper plan. The searches share an allowance of sets.
+fn World.without_last_resorts(
+  self,
+  starts: [State],
+  take ordinary: Plan<Action, Observation>,
+  allowance: Size,
+) -> Priced<Action, Observation> fails SolveError {
+  require not starts.is_empty()
+  proved require every start in starts { @works_from(ordinary, 0, start) }
+
+  claim succeeds and @is_priced(starts, result)
+  claim before Search.new(_, limit) { limit is some(left) and left <= allowance }
+
+  dearest = Map.of(@costs.keys(), action => (copy action, @dearest_cost(action)))
+  price = @price_of_working(starts, ordinary)
+  var best = Priced { plan: ordinary, price }, sets_left = allowance
+  while best.plan.actions().map(action => dearest[action]).max() is some(ceiling) {
+    invariant @is_priced(starts, best)
+
+    // Numbers settle ties, so these have to be the ones that `solve` would give to what's left.
+    var numbering = Numbering<State, Action, Observation> { states: Set.of(starts) }
+    ids = List.filled_by(numbering.states.size, id => u32(id))
+    graph = numbering.graph_of(self, action => dearest[action] < ceiling)
+    var search = Search.new(graph, sets_left)
+    found = search.find_plan(ids) catch OutOfSets(_) { break }
+    sets_left -= search.sets_met
+
+    plan = numbering.plan_of(found else break)
+    :price(lower) = @price(starts, plan) else panic("the search's plan works")
+    if lower >= best.price { break }
+    best = Priced { plan, price: lower }
+  }
+
+  best
+}
+
+// Returns the cost of a listed action's dearest outcome, in any state.
+fn World.dearest_cost(self, action: Action) -> Cost {
+  @costs[action].when_seen.map((seen, _) => @cost(action, seen)).max()
+    else panic("a listed action has an outcome")
+}
+
+fn Plan.actions(self) -> List<Action> {
+  @steps.filter_map(step => if step is :act(action, _) { some(copy action) } else { none })
+}
