@@ -136,6 +136,27 @@ fn fault_codes_with_costs(count: Size) -> Puzzle {
   puzzle
 }
 
+// A corridor with a dear way out of each state. Either each step can be paused for free, or else
+// steps are free and can be taken back.
+fn corridor_with_circles(length: Size, can_pause: Bool) -> Puzzle {
+  (step, pause, resume, jump, back) = (0, 1, 2, 3, 4)
+  var puzzle = corridor(length)
+  edit world = puzzle.world
+  for at in 0..length {
+    if can_pause {
+      world.add(pause, at, -1 - at, 0)
+      world.add(resume, -1 - at, at, 0)
+    }
+
+    world.add(jump, at, length, 0)
+    if not can_pause and at > 0 { world.add(back, at, at - 1, 0) }
+  }
+
+  world.set_cost(jump, 1_000_000)
+  for action in if can_pause { [pause, resume] } else { [step, back] } { world.set_cost(action, 0) }
+  puzzle
+}
+
 fn timed_answer(name: Str, puzzle: Puzzle) -> Answer<Int, Int, Int> {
   began = Clock.monotonic()
   answer = puzzle.world.solve(puzzle.starts)
@@ -159,6 +180,17 @@ fn expect_cheapest(name: Str, puzzle: Puzzle, least_price: Int) {
     puzzle.world.solve_cheapest(puzzle.starts) else panic("the plan should be the cheapest")
   Console.print("cheapest {name}: {(Clock.monotonic() - began).ms()} ms")
   if price != least_price { panic("the plan's price is {price}") }
+}
+
+fn expect_just_steps(name: Str, puzzle: Puzzle, length: Size, least_price: Int) {
+  began = Clock.monotonic()
+  :cheapest(plan, price) = puzzle.world.solve_cheapest(puzzle.starts, max_sets: 100_000)
+    else panic("the plan should be the cheapest")
+  taken = Clock.monotonic() - began
+  Console.print("cheapest {name}: {taken.ms()} ms")
+  steps = List.filled_by(length, at => "{at}: 0 (0 -> {at + 1})\n").join("")
+  if "{plan}" != "{steps}{length}: done" or price != least_price { panic("the plan is wrong") }
+  if taken > 10s { panic("the search took over 10 seconds") }
 }
 
 fn expect_sets_needed(puzzle: Puzzle, count: Size) {
@@ -188,4 +220,7 @@ fn main() {
   expect_cheapest("dark room", dark_room(20), 56)
   expect_cheapest("corridor", corridor(200_000), 200_000)
   expect_cheapest("fault codes", fault_codes_with_costs(200_000), 200_000)
+
+  expect_just_steps("free steps", corridor_with_circles(40_000, can_pause: false), 40_000, 0)
+  expect_just_steps("free pause", corridor_with_circles(40_000, can_pause: true), 40_000, 40_000)
 }
