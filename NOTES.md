@@ -1,7 +1,11 @@
 # Notes
 
 ## Open questions about the spec
-None.
+- **May a tie between cheapest plans go another way, so that free circles can be quick?** Answers that
+  are marked as cheapest are to stay as they are, but being quick means trying sets in another order.
+  So the search changes its order only once it has been slow, and has met a circle of free actions.
+  There, it may return another plan of the same price and depth at every point, and the least limit
+  that gets the mark may be a little higher or lower.
 
 ## Rules that must always hold
 1. If I follow a plan, I end at a goal, whichever listed state I started in and whichever listed

@@ -150,8 +150,9 @@ It has to rule out every other plan, so it handles far smaller worlds than `solv
 | Bisecting 100 faults with 99 tests | 2 s | |
 | Bisecting 200 faults with 199 tests | 40 s | 800 MB |
 | A plan of 200,000 steps or branches, with no rival | 1 s | |
+| A plan of 40,000 steps, each with a free pause and a dear way out | 1 s | |
 
-Even a world of 44 states can be too large, if cheap actions lead among millions of sets and the only way out is dear. The bound of 1,000 + 100 × N is for getting a plan, and not for getting the mark. So set `max_sets` unless you know that the world is small. In that world, 100,000 sets took under a second and a million took 12. As with `solve`, time can grow with the square of the limit. Each further search for a `:best_so_far` reads the world again, and there can be one for each different cost.
+Even a world of 44 states can be too large, if cheap actions lead among millions of sets and the only way out is dear. The bound of 1,000 + 100 × N is for getting a plan, and not for getting the mark. So set `max_sets` unless you know that the world is small. In that world, 100,000 sets took under a second and a million took 12. As with `solve`, time can grow with the square of the limit. Free actions that lead round in a circle tend to make it only a few times slower than if they cost 1, unless they make far more sets look as cheap. Each further search for a `:best_so_far` reads the world again, and there can be one for each different cost.
 
 ## What's proved
 The search's answers aren't proved right. **Each is checked on every call,** against the world as you listed it, and `solve` or `solve_cheapest` panics sooner than return one that fails. What's proved is that those checks are enough:
@@ -186,6 +187,7 @@ The code is generic, and each proof is checked for particular types: Int, Text o
 - That the search does no more work on a branch once it's settled, and that a long plan or a state with very many actions doesn't take undue memory or time.
 - That the search for the cheapest plan ends, with an answer that passes its check and has the fewest actions at every point. It's compared with a model on 2,000 small worlds, from every set of starts.
 - That at each limit `solve_cheapest` fails or names starts just as `solve` does, that it's never dearer than `solve`, that both of its searches share the limit, and that a larger limit never raises the price or loses the mark.
+- That circles of free actions, of several kinds, take little more work than circles that cost 1.
 - That `:best_so_far` follows the rule for last resorts, and that the further searches share one allowance. It's compared with a model on 4,000 small worlds, at every limit.
 - That trimming drops just the steps that it should, keeps the order of steps and branches, names the same flaw as `price`, doesn't panic, and takes little time and memory. It's compared with a model on 2,000 random plans, from every set of starts.
 - That `world.cost` picks the observation's cost, or else the action's, or else 1, and which error a refused cost gets.

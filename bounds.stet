@@ -4,6 +4,7 @@
 // best of them, and a move is as bad as its worst edge. Bounds are worked out lowest first, as in
 // Dijkstra's algorithm, so a node never relies on itself, even by a cycle of free actions.
 
+import graph as graphs
 import ./graph { ActionId, ObservationId }
 
 pub type NodeId = Size
@@ -31,11 +32,17 @@ type Node {
 
 type ListedMove { from: NodeId, move: Move, stale_edges: Size = 0 }
 
-pub type Bounds { nodes: List<Node> = [], moves: List<ListedMove> = [] }
+pub type Bounds {
+  nodes: List<Node> = [],
+  moves: List<ListedMove> = [],
+  pub readonly work: Int = 0,  // About how many moves have been gone over in revising.
+}
 
 pub fn Bounds.new() -> Bounds { Bounds {} }
 
 pub fn Bounds.node_count(self) -> Size { @nodes.size }
+
+pub fn Bounds.size(self) -> Int { @nodes.size + @moves.size }
 
 // Adds the next node. This first bound's depth has to hold for plans of any price.
 pub fn Bounds.add(edit self, bound: Bound?) {
@@ -50,6 +57,35 @@ pub fn Bounds.is_estimate(self, node: NodeId) -> Bool {
 
 // Returns none if the node is a goal, has no plan or hasn't been expanded.
 pub fn Bounds.best_move(self, node: NodeId) -> read Move? { @moves[try @nodes[node].best].move }
+
+// Returns the bound and the edges of each of a node's moves that may be part of a plan. The edge
+// that looks dearest comes last.
+pub fn Bounds.hopeful_moves(self, node: NodeId) -> List<(Bound, List<Edge>)> {
+  @nodes[node].moves.filter_map(id => {
+    move = @moves[id].move
+    bound = try @bound_of(move)
+    some((bound, move.edges.sorted_by(edge => @price_and_depth_along(edge))))
+  })
+}
+
+fn Bounds.price_and_depth_along(self, edge: Edge) -> (Int, Int) {
+  next = @bound(edge.to) else panic("the edge's move has a bound")
+  (edge.cost + next.price, next.depth)
+}
+
+// Whether the moves so far can lead from some node back to it at no cost.
+pub fn Bounds.has_free_circle(self) -> Bool {
+  free = graphs.Graph.of(@nodes, (links, node) => {
+    for id in node.moves {
+      for edge in @moves[id].move.edges {
+        if edge.cost == 0 { links.add(edge.to) }
+      }
+    }
+  })
+
+  _ = free.reverse_toposort() catch graphs.Cycle(_) { return true }
+  false
+}
 
 // Lists all of a node's moves, and picks the one that looks best. No bound changes until the node
 // is passed to `revise`.
@@ -91,6 +127,7 @@ fn Bounds.mark_stale(edit self, expanded: [NodeId]) -> List<NodeId> {
   var stack = copy expanded, stale = List<NodeId>()
   while stack.pop() is some(node) {
     if @nodes[node].is_stale { continue }
+    @work += @nodes[node].moves.size + @nodes[node].moves_to_here.size
     @nodes[node].best = @move_that_keeps_bound(node)
     if @nodes[node].best is not none { continue }
     @nodes[node].is_stale = true

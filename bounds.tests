@@ -56,3 +56,12 @@ test "a long guess in a mild branch doesn't rule out the shortest plan" {
   bounds.revise([6])
   expect bounds.bound(1) == Bound { price: 9, depth: 2, is_estimate: false }
 }
+
+test "a circle is free only if each of its edges is" {
+  var bounds = estimates([0, 0])
+  cost = each(0, 1)
+  bounds.expand(1, [move_of(0, [(0, 2), (0, goal)])])
+  expect not bounds.has_free_circle()
+  bounds.expand(2, [move_of(0, [(0, goal), (cost, 1)])])
+  expect bounds.has_free_circle() == (cost == 0)
+}

@@ -4,11 +4,12 @@
 // It's AO*. A set's first estimate is what its dearest state would cost a script that could always
 // see the state. Each round expands the loose ends of the plan that looks cheapest, and revises the
 // bounds above them. Estimates are never too high, so a plan with no loose ends is the cheapest.
+// Where circles of free actions make the rounds slow, scout.stet expands more sets at once.
 //
 // If it runs out of sets it carries on without the actions that need new ones. That gives the
 // cheapest plan among the sets that it has met, and a larger limit only adds to those.
 
-part evidence
+part evidence, scout
 
 import ./bounds { Bound, Bounds, Edge, Move, at_goal }
 import ./graph { ActionId, Branch, Graph, ObservationId, StateId }
@@ -21,6 +22,8 @@ pub type CheapestSearch {
   costs: Costs,
   state_prices: List<Int?>,
   bounds: Bounds = Bounds.new(),  // It has a node for each set.
+  sets_walked: Int = 0,  // How many sets the rounds have gone over to find their loose ends.
+  work_checked: Int = 0,  // How much work had been done when a scout was last considered.
 
   // Whether an action was left out because it needed more sets.
   pub readonly is_cut_short: Bool = false,
@@ -62,7 +65,7 @@ fn prices_in_plain_sight(graph: Graph, costs: Costs) -> List<Int?> {
 pub fn CheapestSearch.find_plan(edit self) -> List<Choice?> {
   @estimate_new_sets()
   while @bounds.is_estimate(root) {
-    expanded = @extend_best_plan()
+    expanded = if @should_scout() { @scout() } else { @extend_best_plan() }
     @bounds.revise(expanded)
   }
 
@@ -91,6 +94,7 @@ const sets_per_look_ahead = 8
 // Expands the loose ends of the plan that looks cheapest, and returns the sets that it expanded.
 fn CheapestSearch.extend_best_plan(edit self) -> List<SetId> {
   unfinished = @best_plan_sets(set => @bounds.is_estimate(set))
+  @sets_walked += unfinished.size
   var ends = Set.of(unfinished.filter(set => @is_loose_end(set))), expanded = List<SetId>()
   allowance = ends.size + unfinished.size / sets_per_look_ahead
   while expanded.size < min(ends.size, allowance) {

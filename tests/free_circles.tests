@@ -101,3 +101,29 @@ test "circles of many kinds take little more work when they're free than when th
     expect corridor.time_to_solve(circle_cost: 0) <= corridor.time_to_solve(circle_cost: 1) * 8
   }
 }
+
+test "free pauses don't lead the search down dear side roads, or make a larger limit worse" {
+  length = 2000
+  var world = World<Place, Text, Int>.new([ok])
+  for at in 0..length {
+    here = (at, 0, 0)
+    world.add("step", from: here, to: if at + 1 < length { (at + 1, 0, 0) } else { ok }, seen: 0)
+    world.add("pause", from: here, to: (at, 0, 1), seen: 0)
+    world.add("resume", from: (at, 0, 1), to: here, seen: 0)
+    world.add("jump", from: here, to: ok, seen: 0)
+    for lane in 0..4 {
+      world.add("stray", from: (at, lane, 0), to: (at, (lane + 1) % 4, 0), seen: 0)
+    }
+  }
+
+  world.set_cost("jump", 1_000_000)
+  for action in ["pause", "resume"] { world.set_cost(action, 0) }
+
+  // It has to meet the goal, each stage, its pause, and the beginning of its side road.
+  needed = 1 + 3 * length
+  for max_sets in [needed / 2, needed - 10] {
+    expect world.solve_cheapest([(0, 0, 0)], max_sets) is :best_so_far(_, 2000)
+  }
+
+  expect world.solve_cheapest([(0, 0, 0)], max_sets: needed) is :cheapest(_, 2000)
+}
