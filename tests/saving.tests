@@ -1,0 +1,57 @@
+// Saving a plan's steps as JSON, as a program that imports the package would.
+
+import json { Json }
+import lookfirst { Plan, Step, World }
+
+type Steps = List<Step<Text, Text>>
+
+fn act(action: Text, branches: List<(Text, Size)>) -> Step<Text, Text> {
+  :act(action, Map.of_pairs(branches))
+}
+
+fn runbook() -> Plan<Text, Text>? {
+  Plan.of([
+    act("reboot", [("sent", 1), ("refused", 3)]),
+    act("ping", [("reply", 4), ("timeout", 2)]),
+    act("reimage", [("-", 4)]),
+    act("power", [("-", 4)]),
+    :done,
+  ])
+}
+
+test "a runbook that's saved and read back prints the same, and has the same price" {
+  var world = World<Text, Text, Text>.new(["ok"])
+  for to in ["ok", "hung"] { world.add("reboot", from: "hung", to, seen: "sent") }
+  world.add("reboot", from: "off", to: "off", seen: "refused")
+  world.add("ping", from: "ok", to: "ok", seen: "reply")
+  world.add("ping", from: "hung", to: "hung", seen: "timeout")
+  world.add("reimage", from: "hung", to: "ok", seen: "-")
+  world.add("power", from: "off", to: "ok", seen: "-")
+  world.set_cost("reboot", 5)
+  world.set_cost("reimage", 240)
+
+  plan = try runbook()
+  again = try Plan.of(json.decode<Steps>(json.encode(plan.steps)))
+  expect "{again}" == "{plan}"
+  expect world.price(["hung", "off"], again) == :price(246)
+}
+
+test "observations that are numbers come back in their order" {
+  plan = try Plan<Text, Int>.of([:act("read", Map.of([7, -3], seen => (seen, Size(1)))), :done])
+  again = try Plan.of(json.decode<List<Step<Text, Int>>>(json.encode(plan.steps)))
+  expect "{again}" == "0: read (7 -> 1, -3 -> 1)\n1: done"
+}
+
+test "saved steps that are edited to go round in a circle, or off the end, make no plan" {
+  saved = json.encode((try runbook()).steps)
+  edited = saved.replace(`"timeout":2`, `"timeout":` + each("0", "1", "5"))
+  expect Plan.of(json.decode<Steps>(edited)) is none
+  expect json.decode<Steps>(saved.replace(`"timeout":2`, `"timeout":-1`)) fails json.Error { .. }
+}
+
+test "text that's cut short can't be read" {
+  saved = json.encode((try runbook()).steps)
+  for size in 0..saved.size {
+    expect json.decode<Steps>(saved.first_bytes(size)) fails json.Error { .. }
+  }
+}
