@@ -1,7 +1,8 @@
 // This file is only here for its proofs, which say what the package's definitions mean for a
 // script.
 
-import ./lookfirst { Plan, World }
+import json
+import ./lookfirst { Plan, Step, World }
 
 // Plays a script that follows a plan against a device whose state it can't see. `luck` chooses the
 // outcome at each step, so it covers all that the device could do. Returns whether every action was
@@ -135,4 +136,12 @@ pub fn trimming_never_raises_the_price(
   :price(before) = world.price(starts, plan) else return true
   :plan(trimmed) = world.trim(starts, plan) else return false
   world.price(starts, trimmed) is :price(after) and after <= before
+}
+
+// Saves a plan's steps as JSON, and makes a plan from what's read back.
+pub fn saved_and_read_back(plan: Plan<Text, Text>) -> Plan<Text, Text>? {
+  claim result is some(again) and identical(again.steps, plan.steps)
+
+  proof maps_go_by_entries()
+  Plan.of(try json.try_decode<List<Step<Text, Text>>>(json.encode(plan.steps)))
 }

@@ -55,3 +55,42 @@ test "text that's cut short can't be read" {
     expect json.decode<Steps>(saved.first_bytes(size)) fails json.Error { .. }
   }
 }
+
+fn expect_round_trip<Action: Key + Copy + Owned + Json, Seen: Key + Copy + Owned + Json>(
+  steps: List<Step<Action, Seen>>,
+) {
+  again = json.decode<List<Step<Action, Seen>>>(json.encode(steps))
+  expect again == steps
+
+  // Maps are equal in any order.
+  for at, step in steps {
+    :act(_, branches) = step else continue
+    expect again[at] is :act(_, read_back) and read_back.keys() == branches.keys()
+  }
+}
+
+type Light = dark | blinking(Int)
+data Command { name: Text, port: u8? }
+
+Light is Json
+Command is Json
+
+test "steps of text come back the same" (steps: Steps) { expect_round_trip(steps) }
+
+test "so do steps of records and variants" (steps: List<Step<Command, Light>>) {
+  expect_round_trip(steps)
+}
+
+test "so do steps of optionals" (steps: List<Step<Text?, Int?>>) { expect_round_trip(steps) }
+
+test "so do steps of lists and tuples" (steps: List<Step<List<u8>, (Bool, Text)>>) {
+  expect_round_trip(steps)
+}
+
+type Private { code: Int }
+
+test "a world of types that JSON can't write still has plans" {
+  var world = World<Int, Private, Duration>.new([0])
+  world.add(Private { code: 7 }, from: 1, to: 0, seen: 1s)
+  expect world.solve([1]) is :plan(plan) and plan.start().action() == Private { code: 7 }
+}
