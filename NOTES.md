@@ -33,6 +33,8 @@
 15. Trimming it again, to the same starts, changes nothing.
 16. Every run of a trimmed plan is a run of the original, less some steps that changed nothing. So
     trimming never raises the price from my starts.
+17. Steps that I save and read back make the same plan, and nothing that I read back can make a plan
+    that goes round in a circle.
 
 ## Other rules
 - A plan stops only when every state that's still possible is a goal. Passing through one without

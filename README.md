@@ -49,7 +49,7 @@ States, actions and observations can be of any types that can be a Map's keys an
 | `world.solve(starts)` | Returns `:plan(plan)` or `:unresolved(states)`. It fails with `:no_starts` if the list is empty. |
 | `world.solve(starts, max_sets: n)` | The same, but fails with `:too_many_sets(n)` if it has met n sets of states and needs more to decide. If it has shown that there's no plan, and runs out while narrowing the starts, it returns `:unresolved_among(states)`. |
 | `plan.start()` | Returns a run. `run.action()` is what to do now, or none at the end. `run.observe(seen)` moves on, and fails with `Unexpected` if the plan has no branch for that. |
-| `plan.steps`, `Plan.of(steps)` | Give a plan as plain data, and make one from it. |
+| `plan.steps`, `Plan.of(steps)` | Give a plan as plain data, which can be saved as JSON, and make one from it. |
 | `plan.depth()` | Returns the number of actions on its longest path. |
 | `world.find_flaw(starts, plan)` | Checks any plan, such as an old one against a changed world. It returns a step and a state where the plan goes wrong, or none. It fails with `:no_starts` if the list is empty. |
 
@@ -131,6 +131,21 @@ match world.trim(["unplugged"], plan) {
 
 Its time grows as `find_flaw`'s does, and is three or four times as long. A plan of 100,000 steps takes under a tenth of a second (test/long_plans.stet).
 
+## Saving a plan
+If your actions and observations can be written as JSON and read back, so can a plan's steps, with their branches in the same order. With any plan whose actions and observations are Text:
+
+```stet
+import json
+import local/lookfirst { Plan, Step }
+
+fn save(plan: Plan<Text, Text>) -> Text { json.encode(plan.steps) }
+
+// Fails with a json.Error if the text is damaged, and returns none if its steps aren't a plan.
+fn load(saved: Str) -> Plan<Text, Text>? { Plan.of(json.decode<List<Step<Text, Text>>>(saved)) }
+```
+
+A plan that just reboots is saved as `[{"act":["reboot",{"green":1}]},"done"]`. `Plan.of` refuses steps that could go round in a circle. It knows nothing of your world, so use `find_flaw` if that or the text may have changed.
+
 ## Speed
 The search tries small sets near the goal first, and gives up on any set that contains one with no plan. Bisecting 1,000 faults with 999 tests takes under a second, as does finding that one missing test makes it impossible. A machine with 16 parts, in any of 65,536 states, takes about 3 seconds. test/large.stet has these and others.
 
@@ -165,6 +180,7 @@ These are proved outright:
 - `plan.depth()` is the number of actions on the longest path.
 - A run starts at step 0, gives its step's action, and takes the branch for what it observes. If there's no such branch, it stays where it is, and its error names that step.
 - `Plan.of` accepts exactly the lists that have a step, and whose branches all lead to a later one.
+- If a plan's actions and observations are Text, its steps can be written as JSON and read back, and they make the same plan, with its branches in the same order. For other types that's only tested.
 - `solve` never puts more than `max_sets` sets of states in its search's table, counted over the whole call, and fails with `:too_many_sets` only on reaching that limit. Sets that it only weighs aren't counted, so this doesn't bound time or memory.
 - `solve` answers `:unresolved_among` exactly when the limit runs out while it's finding which starts are to blame. That never happens with no `max_sets`, or for a group of one.
 - No run of a plan from the starts costs more than its price, and some run costs exactly that. That holds for `price` and for both kinds of plan from `solve_cheapest`. Each action costs what `world.cost` says, and it's only tested that this is the cost that you gave.

@@ -3,11 +3,16 @@
 
 part of lookfirst
 
+import json { Json }
+
 // A step either ends the plan, or has an action to take and, for each thing that may then be seen,
 // the position of the step to go on to.
 pub type Step<Action: Key + Copy + Owned, Observation: Key + Copy + Owned> =
   | done
   | act(Action, Map<Observation, Size>)
+
+// Steps can be saved. What's read back is only a list, until `Plan.of` has accepted it.
+pub Step<Action: Key + Copy + Owned + Json, Observation: Key + Copy + Owned + Json> is Json
 
 // A plan begins at step 0. Branches may lead to the same step, but only ever to a later one.
 pub type Plan<Action: Key + Copy + Owned, Observation: Key + Copy + Owned> {

@@ -36,6 +36,11 @@ test "a runbook that's saved and read back prints the same, and has the same pri
   expect world.price(["hung", "off"], again) == :price(246)
 }
 
+test "steps are saved in the form that README.md shows, so old runbooks can still be read" {
+  steps: Steps = [act("reboot", [("green", 1)]), :done]
+  expect json.encode(steps) == `[{"act":["reboot",{"green":1}]},"done"]`
+}
+
 test "observations that are numbers come back in their order" {
   plan = try Plan<Text, Int>.of([:act("read", Map.of([7, -3], seen => (seen, Size(1)))), :done])
   again = try Plan.of(json.decode<List<Step<Text, Int>>>(json.encode(plan.steps)))
