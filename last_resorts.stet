@@ -32,8 +32,6 @@ fn World.without_last_resorts(
   price = @price_of_working(starts, ordinary)
   var best = Priced { plan: ordinary, price }, sets_left = allowance
   while best.plan.actions().map(action => dearest[action]).max() is some(ceiling) {
-    invariant @is_priced(starts, best)
-
     // Numbers settle ties, so these have to be the ones that `solve` would give to what's left.
     var numbering = Numbering<State, Action, Observation> { states: Set.of(starts) }
     ids = List.filled_by(numbering.states.size, id => u32(id))

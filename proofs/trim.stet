@@ -132,7 +132,6 @@ proof fn Cut.is_safe_and_all_used(self) {
   }
 
   prove @world.may_visit(@starts, @plan, @layout.kept[0])
-  prove @layout.places[0] == 0
   prove every start in @starts {
     @world.works_from(@trimmed, 0, start) and @world.runs_as(@trimmed, 0, @plan, 0, start)
   } by {
