@@ -105,7 +105,7 @@ fn main() {
 - A `:cheapest` plan is cheapest at every point, so a mild fault doesn't get a slow repair because another is slower still. Among such plans, it has at every point the fewest actions left at worst.
 - `:best_so_far` is never dearer than `solve`'s plan. A larger limit never gives a higher price, or turns `:cheapest` into `:best_so_far`.
 - A last resort, such as a reimage, needn't ruin `:best_so_far`. Take `solve`'s plan, and leave out of the world its dearest action and all that cost as much or more, counting each action at its dearest listed outcome. If `solve` finds a cheaper plan in what's left, `:best_so_far` is no dearer than that, and the same rule applies to that plan in turn. These further searches share a second allowance of `max_sets` sets, and stop when it runs out.
-- **`:best_so_far` can still be far from the cheapest,** as when one rare fault does need the reimage, so that it can't be left out.
+- **`:best_so_far` can still be far from the cheapest,** since each of those searches ignores costs in what's left.
 
 ## Trimming a plan
 If an alert rules out most of the starts, `trim` cuts the plan that you have down to those that are left, with no new search. With the world and the plan from the first example:
