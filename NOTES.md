@@ -1,12 +1,5 @@
 # Notes
 
-## Open questions about the spec
-- **May a tie between cheapest plans go another way, so that free circles can be quick?** Answers that
-  are marked as cheapest are to stay as they are, but being quick means trying sets in another order.
-  So the search changes its order only once it has been slow, and has met a circle of free actions.
-  There, it may return another plan of the same price and depth at every point, and the least limit
-  that gets the mark may be a little higher or lower.
-
 ## Rules that must always hold
 1. If I follow a plan, I end at a goal, whichever listed state I started in and whichever listed
    outcomes happen.
@@ -37,30 +30,15 @@
     that goes round in a circle.
 
 ## Other rules
-- A plan stops only when every state that's still possible is a goal. Passing through one without
-  knowing it isn't enough.
-- "Retry until it works" isn't a plan, since the bad outcome could come every time.
-- The spec's "set of states it can't resolve" is a minimal group of the starts. If `max_sets` runs
-  out while they're being narrowed, the answer is `:unresolved_among`.
-- `solve` has no limit by default, so it may run out of time or memory on a hard world.
-- The same world, listed in the same order, always gives the same answer.
-- A start or an outcome that's listed twice counts once.
-- The states of `:unresolved` and `:unresolved_among` come in the order that the starts were given.
-- A group that happens to be minimal is still `:unresolved_among` if the limit ran out before that
-  was shown.
+- A set counts against `max_sets` once in each search that meets it. Narrowing the starts is a new
+  search for each group that it tries, and so is each try without last resorts. The search for the
+  cheapest plan carries on from the ordinary one, so a set that was met there doesn't count again.
+- An answer says only what was shown before the limit ran out. A group that happens to be minimal is
+  still `:unresolved_among` if narrowing didn't finish, and a plan that happens to be cheapest is
+  still `:best_so_far` if the limit kept any action from being weighed.
+- When last resorts are left out, an action's dearest outcome counts even if it's in a state that the
+  starts can't reach.
 - A state with no actions needs no declaring, so a misspelled one is just a state with no way out.
 - A plan may leave a goal state and come back, if it can't yet know that it's there.
-- A run that refuses an observation stays at its step. A run that's done refuses every observation.
-- `max_sets` covers a whole call of `solve`. Narrowing the starts searches again for each group that
-  it tries, and a set counts once in each of those searches that meets it.
-- `max_sets` covers a whole call of `solve_cheapest` too. It runs the ordinary search first, and a set
-  that was met there doesn't count again. The exception is the searches without last resorts. They
-  share a second allowance, and a set counts once in each of them that meets it.
-- Those searches stop at the first that finds no cheaper plan than the one before. An action's dearest
-  outcome counts even if it's in a state that the starts can't reach.
-- A plan that happens to be cheapest is still `:best_so_far` if the limit kept any action from being
-  weighed.
-- Among cheapest plans, the one returned has at every point the fewest actions left at worst. Other
-  ties may go either way, but always the same way.
+- A run that's done refuses every observation.
 - A cost that's out of range is refused as that, even if its action is misspelled too.
-- A cost for an observation belongs to one action, and applies in every state.
