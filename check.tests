@@ -1,6 +1,4 @@
-fn act(action: Text, branches: List<(Text, Size)>) -> Step<Text, Text> {
-  :act(action, Map.of_pairs(branches))
-}
+import ./tests/helpers/samples { act, plan_of }
 
 // A reset mends a hung device. A lamp shows whether it's hung, and may be dim if it isn't.
 fn device() -> World<Text, Text, Text> {
@@ -13,7 +11,7 @@ fn device() -> World<Text, Text, Text> {
 }
 
 fn flaw_in(take steps: List<Step<Text, Text>>) -> Flaw<Text, Text>? {
-  device().find_flaw(["ready", "hung"], Plan.of(steps) else panic("the steps lead forward"))
+  device().find_flaw(["ready", "hung"], plan_of(steps))
 }
 
 test "a plan that looks first has no flaw" {

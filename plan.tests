@@ -1,6 +1,4 @@
-fn act(action: Text, branches: List<(Text, Size)>) -> Step<Text, Text> {
-  :act(action, Map.of_pairs(branches))
-}
+import ./tests/helpers/samples { act }
 
 fn look_then_fix() -> Plan<Text, Text>? {
   Plan.of([act("look", [("red", 1), ("green", 2)]), act("fix", [("ok", 2)]), :done])

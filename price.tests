@@ -1,3 +1,5 @@
+import ./tests/helpers/samples { act, plan_of }
+
 fn two_faults() -> World<Text, Text, Text> {
   var world = World<Text, Text, Text>.new(["ok"])
   for state in ["a", "b"] { world.add("look", from: state, to: state, seen: state) }
@@ -14,13 +16,13 @@ fn two_faults() -> World<Text, Text, Text> {
 }
 
 fn look_first() -> Plan<Text, Text> {
-  Plan<Text, Text>.of([
-    :act("look", Map.of_pairs([("a", 1), ("b", 2)])),
-    :act("rebuild", Map.of_pairs([("-", 4)])),
-    :act("drain", Map.of_pairs([("-", 3)])),
-    :act("restart", Map.of_pairs([("-", 4)])),
+  plan_of([
+    act("look", [("a", 1), ("b", 2)]),
+    act("rebuild", [("-", 4)]),
+    act("drain", [("-", 3)]),
+    act("restart", [("-", 4)]),
     :done,
-  ]) else panic("the steps lead forward")
+  ])
 }
 
 test "a price counts only the branches that the starts can reach" {

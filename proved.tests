@@ -1,6 +1,8 @@
 // The claims here would hold of a script that always said it had recovered. These show that it
 // notices each way of failing.
 
+import ./tests/helpers/samples { plan_of }
+
 // A reboot may mend a hung device, or leave it hung.
 fn device() -> World<Text, Text, Text> {
   var world = World<Text, Text, Text>.new(["ready"])
@@ -10,8 +12,7 @@ fn device() -> World<Text, Text, Text> {
 }
 
 fn reboot_once(expected: [Text]) -> Plan<Text, Text> {
-  Plan<Text, Text>.of([:act("reboot", Map.of(expected, seen => (copy seen, Size(1)))), :done])
-    else panic("the steps lead forward")
+  plan_of([:act("reboot", Map.of(expected, seen => (copy seen, Size(1)))), :done])
 }
 
 test "a script recovers with good luck, and stops short of the goal with bad" {

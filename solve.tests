@@ -1,16 +1,7 @@
-// Makes a world whose goal is "ok", from lines of the form "action from to seen".
-fn world_of(lines: [Str]) -> World<Text, Text, Text> {
-  var world = World<Text, Text, Text>.new(["ok"])
-  for line in lines {
-    [action, from, to, seen] = line.words().list() else panic("a line has four words")
-    world.add(action, from, to, seen)
-  }
-
-  world
-}
+import ./tests/helpers/samples { text_world }
 
 fn answer(lines: [Str], starts: [Text]) -> Text {
-  match world_of(lines).solve(starts) {
+  match text_world(lines).solve(starts) {
     :plan(plan) => "{plan}"
     :unresolved(states) => "unresolved: {states.join(" ")}"
     :unresolved_among(_) => panic("there's no limit")
@@ -83,12 +74,12 @@ test "a start or an outcome that's listed twice counts once" {
 }
 
 test "an empty list of starts is refused" {
-  expect world_of([]).solve([]) fails :no_starts
+  expect text_world([]).solve([]) fails :no_starts
   expect "{SolveError.no_starts}" == "there are no starting states"
 }
 
 test "a search that needs more than max_sets fails, and doesn't say that there's no plan" {
-  world = world_of(["step a b -", "step b ok -"])
+  world = text_world(["step a b -", "step b ok -"])
   expect world.solve(["a"], max_sets: 3) is :plan(_)
   expect world.solve(["a"], max_sets: 2) fails :too_many_sets(2)
   expect world.solve(["a"], max_sets: 0) fails :too_many_sets(0)
@@ -96,7 +87,7 @@ test "a search that needs more than max_sets fails, and doesn't say that there's
 }
 
 test "reaching max_sets while narrowing gives states that have no plan, and doesn't blame them all" {
-  world = world_of(["x a ok -", "x b ok -", "y c ok -"])
+  world = text_world(["x a ok -", "x b ok -", "y c ok -"])
   starts: List<Text> = ["a", "b", "c"]
   expect world.solve(starts, max_sets: 0) fails :too_many_sets(0)
   expect world.solve(starts, max_sets: 1) is :unresolved_among(states) and states == starts
@@ -109,7 +100,7 @@ test "reaching max_sets while narrowing gives states that have no plan, and does
 }
 
 test "a group of one is fully narrowed, even with no sets to spare" {
-  world = world_of(["x a ok -", "x b ok -", "y c ok -"])
+  world = text_world(["x a ok -", "x b ok -", "y c ok -"])
   expect world.solve(["a", "brick", "b"], max_sets: 1) is :unresolved(states)
     and states == ["brick"]
 }

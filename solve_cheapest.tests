@@ -1,20 +1,6 @@
-type Named = World<Text, Text, Text>
+import ./tests/helpers/samples { TextWorld, text_world }
 
-// Makes a world whose goal is "ok", from lines of the form "action from to seen" or "action cost".
-fn priced_world(lines: [Str]) -> Named {
-  var world = Named.new(["ok"])
-  for line in lines {
-    match line.words().list() {
-      [action, from, to, seen] => world.add(action, from, to, seen)
-      [action, cost] => world.set_cost(action, cost.to_int() else panic("a cost is a number"))
-      else => panic("a line has two or four words")
-    }
-  }
-
-  world
-}
-
-fn cheapest_text(world: Named, starts: [Text], max_sets: Size? = none) -> Text {
+fn cheapest_text(world: TextWorld, starts: [Text], max_sets: Size? = none) -> Text {
   match world.solve_cheapest(starts, max_sets) {
     :cheapest(plan, price) => "cheapest at {price}\n{plan}"
     :best_so_far(plan, price) => "best so far at {price}\n{plan}"
@@ -24,7 +10,7 @@ fn cheapest_text(world: Named, starts: [Text], max_sets: Size? = none) -> Text {
 }
 
 test "the cheapest plan looks first, unless one action is just as cheap" {
-  var world = priced_world([
+  var world = text_world([
     "look hung hung amber",
     "look unplugged unplugged dark",
     "reboot hung ok -",
@@ -53,7 +39,7 @@ test "the cheapest plan looks first, unless one action is just as cheap" {
 }
 
 test "a mild fault doesn't get a slow repair because another is slower still" {
-  world = priced_world([
+  world = text_world([
     "look a a a", "look b b b", "rebuild a ok -", "rebuild 100", "swap b ok -", "swap 50",
     "drain b c -", "drain 2", "restart c ok -", "restart 3",
   ])
@@ -69,8 +55,8 @@ test "a mild fault doesn't get a slow repair because another is slower still" {
     and world.price(["b"], plan) == :price(6)
 }
 
-fn pinged_server() -> Named {
-  var world = priced_world([
+fn pinged_server() -> TextWorld {
+  var world = text_world([
     "ping up up reply",
     "ping down down timeout",
     "console up up reply",
@@ -110,7 +96,7 @@ test "refused costs leave the price alone, and the largest ones add up exactly" 
 }
 
 test "free actions don't make a plan go round in a circle" {
-  world = priced_world([
+  world = text_world([
     "flip a b -", "flip b a -", "flip 0", "retry a ok good", "retry a a bad", "retry 0",
     "fix a ok -", "fix b ok -", "fix 4",
   ])
@@ -120,7 +106,7 @@ test "free actions don't make a plan go round in a circle" {
 }
 
 test "a long free way is found, and a limit that hides it is owned up to" {
-  var world = priced_world(["jump c0 ok -", "jump 10"])
+  var world = text_world(["jump c0 ok -", "jump 10"])
   for n in 0..5000 {
     world.add("step", from: "c{n}", to: if n == 4999 { "ok" } else { "c{n + 1}" }, seen: "-")
   }
@@ -140,14 +126,14 @@ test "a long free way is found, and a limit that hides it is owned up to" {
 }
 
 test "starts that have no plan get the ordinary search's answer" {
-  world = priced_world(["x a ok -", "x b ok -", "y c ok -"])
+  world = text_world(["x a ok -", "x b ok -", "y c ok -"])
   expect cheapest_text(world, ["a", "b", "c"]) == "unresolved: b c"
   expect cheapest_text(world, ["a", "b", "c"], max_sets: 1) == "among: a b c"
   expect world.solve_cheapest([]) fails :no_starts
 }
 
 test "the best so far is the ordinary plan if that drops a look which the sets met would need" {
-  world = priced_world([
+  world = text_world([
     "look a a red", "look b b blue", "stop a c -", "stop b d -", "boot c ok -", "boot d ok -",
   ])
   expect cheapest_text(world, ["a", "b"], max_sets: 6)
@@ -157,7 +143,7 @@ test "the best so far is the ordinary plan if that drops a look which the sets m
 test "the searches without last resorts share one allowance, as large as the limit" {
   // A long way that looks cheaper takes up the first allowance. Doing without the replacement
   // takes 2 sets, and then doing without the reimage takes 3.
-  var world = priced_world([
+  var world = text_world([
     "replace c0 ok -", "replace 500", "reimage c0 ok -", "reimage 240",
     "step c0 c1 -", "step 0", "drain c0 idle -", "restart idle ok -",
   ])

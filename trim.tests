@@ -1,28 +1,8 @@
-type Named = World<Text, Text, Text>
+import ./tests/helpers/samples { TextWorld, act, plan_of, router }
 
-fn act(action: Text, branches: List<(Text, Size)>) -> Step<Text, Text> {
-  :act(action, Map.of_pairs(branches))
-}
-
-fn plan_of(take steps: List<Step<Text, Text>>) -> Plan<Text, Text> {
-  Plan.of(steps) else panic("the steps lead forward")
-}
-
-fn trimmed(world: Named, starts: [Text], plan: Plan<Text, Text>) -> Plan<Text, Text> {
+fn trimmed(world: TextWorld, starts: [Text], plan: Plan<Text, Text>) -> Plan<Text, Text> {
   :plan(shorter) = world.trim(starts, plan) else panic("the plan has no flaw")
   shorter
-}
-
-fn router() -> Named {
-  var world = Named.new(["ok"])
-  world.add("look", from: "hung", to: "hung", seen: "amber")
-  world.add("look", from: "unplugged", to: "unplugged", seen: "dark")
-  world.add("reboot", from: "hung", to: "ok", seen: "green")
-  world.add("plug in", from: "unplugged", to: "ok", seen: "green")
-  world.add("plug in", from: "unplugged", to: "hung", seen: "amber")
-  world.set_cost("reboot", 5)
-  world.set_cost("plug in", 3)
-  world
 }
 
 fn router_plan() -> Plan<Text, Text> {
@@ -86,7 +66,7 @@ test "nothing is left to do from a goal, and a look that only ever had one branc
 }
 
 fn three_faults_trimmed(starts: [Text]) -> Text {
-  var world = Named.new(["ok"])
+  var world = TextWorld.new(["ok"])
   for fault in ["a", "b", "c"] {
     world.add("light", from: fault, to: fault, seen: if fault == "a" { "red" } else { "blue" })
     world.add("read", from: fault, to: fault, seen: fault)
@@ -158,7 +138,7 @@ test "a repair stays even if it's known what it will show" {
 }
 
 test "a step stays if the next wouldn't be allowed, or would lack a branch, without it" {
-  var world = Named.new(["ok"])
+  var world = TextWorld.new(["ok"])
   world.add("drain", from: "busy", to: "idle", seen: "drained")
   world.add("restart", from: "idle", to: "ok", seen: "clean")
   if each(true, false) {
@@ -196,7 +176,7 @@ test "so does what's only there to deal with such a step's effects" {
 }
 
 test "a quick repair stays, though the last resort would do without it" {
-  var world = Named.new(["ok"])
+  var world = TextWorld.new(["ok"])
   for to in ["ok", "hung"] { world.add("reboot", from: "hung", to, seen: "sent") }
   world.add("reboot", from: "off", to: "off", seen: "refused")
   world.add("ping", from: "ok", to: "ok", seen: "reply")
@@ -223,7 +203,7 @@ test "a quick repair stays, though the last resort would do without it" {
 }
 
 test "a reset that spares one of two swaps stays, so the price doesn't rise" {
-  var world = Named.new(["ok"])
+  var world = TextWorld.new(["ok"])
   world.add("reset", from: "ok", to: "ok", seen: "idle")
   for (disk, other) in [("a", "b"), ("b", "a")] {
     world.add("reset", from: "both", to: disk, seen: "sent")
@@ -252,7 +232,7 @@ test "a reset that spares one of two swaps stays, so the price doesn't rise" {
 }
 
 test "a busy server is still drained before it's restarted" {
-  var world = Named.new(["ok"])
+  var world = TextWorld.new(["ok"])
   world.add("drain", from: "busy", to: "idle", seen: "drained")
   for from in ["busy", "idle"] { world.add("restart", from, to: "ok", seen: "-") }
   restart = each(act("restart", [("-", 2)]), act("restart", [("-", 2), ("amber", 2)]))

@@ -2,18 +2,16 @@
 
 import lookfirst { Answer, World }
 import random
+import /tests/helpers/samples { IntWorld, numbers }
 
-type Numbered = World<Int, Int, Int>
-type Puzzle { world: Numbered, starts: List<Int> }
+type Problem { world: IntWorld, starts: List<Int> }
 
 const solved = -1
 
-fn numbers(count: Size) -> List<Int> { List.filled_by(count, n => n) }
-
 // One of `count` changes is at fault. A test says whether it's before some point, and only the
 // faulty change may be reverted. No test can be made at `blind_spot`.
-fn bisection(count: Size, blind_spot: Int? = none) -> Puzzle {
-  var world = Numbered.new([solved])
+fn bisection(count: Size, blind_spot: Int? = none) -> Problem {
+  var world = IntWorld.new([solved])
   for fault in 0..count {
     world.add(-1 - fault, fault, solved, 0)
     for point in 1..count {
@@ -21,13 +19,13 @@ fn bisection(count: Size, blind_spot: Int? = none) -> Puzzle {
     }
   }
 
-  Puzzle { world, starts: numbers(count) }
+  Problem { world, starts: numbers(count) }
 }
 
 // Any of `count` parts may be broken, and only a broken one may be replaced. All but the first
 // `hidden` can be probed.
-fn parts(count: Size, hidden: Size = 0) -> Puzzle {
-  var world = Numbered.new([0])
+fn parts(count: Size, hidden: Size = 0) -> Problem {
+  var world = IntWorld.new([0])
   for broken in 0..1 << count {
     for part in 0..count {
       is_broken = (broken >> part) & 1
@@ -36,12 +34,12 @@ fn parts(count: Size, hidden: Size = 0) -> Puzzle {
     }
   }
 
-  Puzzle { world, starts: numbers(1 << count) }
+  Problem { world, starts: numbers(1 << count) }
 }
 
 // A robot that sees nothing has to get to the middle of a square room, and is stopped by its walls.
-fn dark_room(width: Size) -> Puzzle {
-  var world = Numbered.new([width / 2 * width + width / 2])
+fn dark_room(width: Size) -> Problem {
+  var world = IntWorld.new([width / 2 * width + width / 2])
   for cell in 0..width * width {
     for action, (right, down) in [(1, 0), (-1, 0), (0, 1), (0, -1)] {
       x = (cell % width + right).clamp(0, width - 1)
@@ -50,24 +48,24 @@ fn dark_room(width: Size) -> Puzzle {
     }
   }
 
-  Puzzle { world, starts: numbers(width * width) }
+  Problem { world, starts: numbers(width * width) }
 }
 
 // The same room, but its edges wrap around, so nothing ever brings two states together.
-fn endless_room(width: Size) -> Puzzle {
-  var world = Numbered.new([0])
+fn endless_room(width: Size) -> Problem {
+  var world = IntWorld.new([0])
   for cell in 0..width * width {
     (x, y) = (cell % width, cell / width)
     world.add(0, cell, y * width + (x + 1) % width, 0)
     world.add(1, cell, (y + 1) % width * width + x, 0)
   }
 
-  Puzzle { world, starts: numbers(width * width / 2 + 1) }
+  Problem { world, starts: numbers(width * width / 2 + 1) }
 }
 
 // A robot is lost among random pillars. It only feels whether a move was blocked.
-fn pillars(width: Size) -> Puzzle {
-  var rng = random.new(7), world = Numbered.new([0]), free = Set.of([0])
+fn pillars(width: Size) -> Problem {
+  var rng = random.new(7), world = IntWorld.new([0]), free = Set.of([0])
   for cell in 1..width * width {
     if cell % 2 == 0 or cell / width % 2 == 0 or rng.below(2) == 0 { free.add(cell) }
   }
@@ -80,12 +78,12 @@ fn pillars(width: Size) -> Puzzle {
     }
   }
 
-  Puzzle { world, starts: free.keys() }
+  Problem { world, starts: free.keys() }
 }
 
 // Sorts `count` unseen bits by comparing and swapping pairs of them.
-fn sorting_network(count: Size) -> Puzzle {
-  var world = Numbered.new(List.filled_by(count + 1, ones => (1 << ones) - 1))
+fn sorting_network(count: Size) -> Problem {
+  var world = IntWorld.new(List.filled_by(count + 1, ones => (1 << ones) - 1))
   for bits in 0..1 << count {
     for high in 0..count {
       for low in 0..high {
@@ -96,52 +94,52 @@ fn sorting_network(count: Size) -> Puzzle {
     }
   }
 
-  Puzzle { world, starts: numbers(1 << count) }
+  Problem { world, starts: numbers(1 << count) }
 }
 
 // Each state leads only to the next, so the plan is as long as the world is large.
-fn corridor(length: Size) -> Puzzle {
-  var world = Numbered.new([length])
+fn corridor(length: Size) -> Problem {
+  var world = IntWorld.new([length])
   for at in 0..length { world.add(0, at, at + 1, 0) }
-  Puzzle { world, starts: [0] }
+  Problem { world, starts: [0] }
 }
 
 // One action reads a code that names the fault, and each fault has an action of its own.
-fn fault_codes(count: Size) -> Puzzle {
-  var world = Numbered.new([solved])
+fn fault_codes(count: Size) -> Problem {
+  var world = IntWorld.new([solved])
   for fault in 0..count {
     world.add(-1, fault, fault, fault)
     world.add(fault, fault, solved, 0)
   }
 
-  Puzzle { world, starts: numbers(count) }
+  Problem { world, starts: numbers(count) }
 }
 
-fn bisection_with_costs(count: Size) -> Puzzle {
-  var puzzle = bisection(count)
-  for point in 1..count { puzzle.world.set_cost(point, 1 + point % 7) }
-  for fault in 0..count { puzzle.world.set_cost(-1 - fault, fault) }
-  puzzle
+fn bisection_with_costs(count: Size) -> Problem {
+  var problem = bisection(count)
+  for point in 1..count { problem.world.set_cost(point, 1 + point % 7) }
+  for fault in 0..count { problem.world.set_cost(-1 - fault, fault) }
+  problem
 }
 
-fn parts_with_costs(count: Size) -> Puzzle {
-  var puzzle = parts(count)
-  for part in 0..count { puzzle.world.set_cost(count + part, 10 * (part + 1)) }
-  puzzle
+fn parts_with_costs(count: Size) -> Problem {
+  var problem = parts(count)
+  for part in 0..count { problem.world.set_cost(count + part, 10 * (part + 1)) }
+  problem
 }
 
-fn fault_codes_with_costs(count: Size) -> Puzzle {
-  var puzzle = fault_codes(count)
-  for fault in 0..count { puzzle.world.set_cost(fault, fault) }
-  puzzle
+fn fault_codes_with_costs(count: Size) -> Problem {
+  var problem = fault_codes(count)
+  for fault in 0..count { problem.world.set_cost(fault, fault) }
+  problem
 }
 
 // A corridor with a dear way out of each state. Either each step can be paused for free, or else
 // steps are free and can be taken back.
-fn corridor_with_circles(length: Size, can_pause: Bool) -> Puzzle {
+fn corridor_with_circles(length: Size, can_pause: Bool) -> Problem {
   (step, pause, resume, jump, back) = (0, 1, 2, 3, 4)
-  var puzzle = corridor(length)
-  edit world = puzzle.world
+  var problem = corridor(length)
+  edit world = problem.world
   for at in 0..length {
     if can_pause {
       world.add(pause, at, -1 - at, 0)
@@ -154,37 +152,37 @@ fn corridor_with_circles(length: Size, can_pause: Bool) -> Puzzle {
 
   world.set_cost(jump, 1_000_000)
   for action in if can_pause { [pause, resume] } else { [step, back] } { world.set_cost(action, 0) }
-  puzzle
+  problem
 }
 
-fn timed_answer(name: Str, puzzle: Puzzle) -> Answer<Int, Int, Int> {
+fn timed_answer(name: Str, problem: Problem) -> Answer<Int, Int, Int> {
   began = Clock.monotonic()
-  answer = puzzle.world.solve(puzzle.starts)
+  answer = problem.world.solve(problem.starts)
   Console.print("{name}: {(Clock.monotonic() - began).ms()} ms")
   answer
 }
 
-fn expect_plan(name: Str, puzzle: Puzzle, max_depth: Int) {
-  :plan(plan) = timed_answer(name, puzzle) else panic("there should be a plan")
+fn expect_plan(name: Str, problem: Problem, max_depth: Int) {
+  :plan(plan) = timed_answer(name, problem) else panic("there should be a plan")
   if plan.depth() > max_depth { panic("the plan's depth is {plan.depth()}") }
 }
 
-fn expect_unresolved(name: Str, puzzle: Puzzle, count: Int) {
-  :unresolved(states) = timed_answer(name, puzzle) else panic("there should be no plan")
+fn expect_unresolved(name: Str, problem: Problem, count: Int) {
+  :unresolved(states) = timed_answer(name, problem) else panic("there should be no plan")
   if states.size != count { panic("{states.size} states are unresolved") }
 }
 
-fn expect_cheapest(name: Str, puzzle: Puzzle, least_price: Int) {
+fn expect_cheapest(name: Str, problem: Problem, least_price: Int) {
   began = Clock.monotonic()
   :cheapest(_, price) =
-    puzzle.world.solve_cheapest(puzzle.starts) else panic("the plan should be the cheapest")
+    problem.world.solve_cheapest(problem.starts) else panic("the plan should be the cheapest")
   Console.print("cheapest {name}: {(Clock.monotonic() - began).ms()} ms")
   if price != least_price { panic("the plan's price is {price}") }
 }
 
-fn expect_just_steps(name: Str, puzzle: Puzzle, length: Size, least_price: Int) {
+fn expect_just_steps(name: Str, problem: Problem, length: Size, least_price: Int) {
   began = Clock.monotonic()
-  :cheapest(plan, price) = puzzle.world.solve_cheapest(puzzle.starts, max_sets: 100_000)
+  :cheapest(plan, price) = problem.world.solve_cheapest(problem.starts, max_sets: 100_000)
     else panic("the plan should be the cheapest")
   taken = Clock.monotonic() - began
   Console.print("cheapest {name}: {taken.ms()} ms")
@@ -193,9 +191,9 @@ fn expect_just_steps(name: Str, puzzle: Puzzle, length: Size, least_price: Int) 
   if taken > 10s { panic("the search took over 10 seconds") }
 }
 
-fn expect_sets_needed(puzzle: Puzzle, count: Size) {
-  if puzzle.world.solve(puzzle.starts, count) is not :plan(_) { panic("there should be a plan") }
-  _ = puzzle.world.solve(puzzle.starts, count - 1) catch :too_many_sets(_) { return }
+fn expect_sets_needed(problem: Problem, count: Size) {
+  if problem.world.solve(problem.starts, count) is not :plan(_) { panic("there should be a plan") }
+  _ = problem.world.solve(problem.starts, count - 1) catch :too_many_sets(_) { return }
   panic("the search met more sets than its limit")
 }
 

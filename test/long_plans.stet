@@ -1,22 +1,7 @@
 // Trims very long and very wide plans, and prints how long each took beside checking it.
 
 import lookfirst { Plan, Step, World }
-
-type Named = World<Text, Text, Text>
-
-fn act(action: Text, branches: List<(Text, Size)>) -> Step<Text, Text> {
-  :act(action, Map.of_pairs(branches))
-}
-
-fn router() -> Named {
-  var world = Named.new(["ok"])
-  world.add("look", from: "hung", to: "hung", seen: "amber")
-  world.add("look", from: "unplugged", to: "unplugged", seen: "dark")
-  world.add("reboot", from: "hung", to: "ok", seen: "green")
-  world.add("plug in", from: "unplugged", to: "ok", seen: "green")
-  world.add("plug in", from: "unplugged", to: "hung", seen: "amber")
-  world
-}
+import /tests/helpers/samples { TextWorld, act, plan_of, router }
 
 // The router's plan, after taking this action many times.
 fn long_plan(action: Text, count: Size = 100_000) -> Plan<Text, Text> {
@@ -25,10 +10,16 @@ fn long_plan(action: Text, count: Size = 100_000) -> Plan<Text, Text> {
   steps.push(act("plug in", [("amber", count + 2), ("green", count + 3)]))
   steps.push(act("reboot", [("green", count + 3)]))
   steps.push(:done)
-  Plan.of(steps) else panic("the steps lead forward")
+  plan_of(steps)
 }
 
-fn expect_trimmed(name: Str, world: Named, starts: [Text], plan: Plan<Text, Text>, expected: Str) {
+fn expect_trimmed(
+  name: Str,
+  world: TextWorld,
+  starts: [Text],
+  plan: Plan<Text, Text>,
+  expected: Str,
+) {
   began = Clock.monotonic()
   if world.find_flaw(starts, plan) is not none { panic("the plan should work") }
   checked = Clock.monotonic()
@@ -42,7 +33,7 @@ fn expect_trimmed(name: Str, world: Named, starts: [Text], plan: Plan<Text, Text
 // One step reads a code that names the fault, and each fault has a repair of its own.
 fn trim_fault_codes(count: Size) {
   faults = List.filled_by(count, fault => "{fault}")
-  var world = Named.new(["ok"])
+  var world = TextWorld.new(["ok"])
   var steps = [act("read", List.filled_by(count, at => (copy faults[at], Size(at + 1))))].list()
   for fault in faults {
     world.add("read", from: fault, to: fault, seen: fault)
@@ -51,7 +42,7 @@ fn trim_fault_codes(count: Size) {
   }
 
   steps.push(:done)
-  plan = Plan.of(steps) else panic("the steps lead forward")
+  plan = plan_of(steps)
   expect_trimmed("every code", world, faults, plan, "{plan}")
   expect_trimmed("one code", world, ["7"], plan, "0: fix 7 (- -> 1)\n1: done")
 }
@@ -73,7 +64,7 @@ fn trim_after_reset() {
 
   var steps = copy long_plan("look", 100_001).steps
   steps[0] = act("reset", [("beep", 1), ("green", 100_004)])
-  plan = Plan.of(steps) else panic("the steps lead forward")
+  plan = plan_of(steps)
   expect_trimmed("after a reset", world, faults, plan, "{plan}".replace("1, green -> 100004", "1"))
 }
 

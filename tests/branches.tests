@@ -2,15 +2,14 @@
 
 import lookfirst { World }
 import random
-
-type Numbered = World<Int, Int, Int>
+import ./helpers/samples { IntWorld }
 
 const recovered = -1
 const read_label = -1
 
 // Adds a device whose only plan gets worse before it gets better. A reboot leaves it in any of
 // `count` states that look alike, and then a reset mends it.
-fn add_rebooting_device(edit world: Numbered, start: Int, count: Int) {
+fn add_rebooting_device(edit world: IntWorld, start: Int, count: Int) {
   (reboot, reset) = (start, start + 1)
   for state in start + 1..=start + count {
     world.add(reboot, from: start, to: state, seen: 0)
@@ -19,7 +18,7 @@ fn add_rebooting_device(edit world: Numbered, start: Int, count: Int) {
 }
 
 test "a wrong turn that was tried for one device isn't followed up while solving another" {
-  var world = Numbered.new([recovered])
+  var world = IntWorld.new([recovered])
   (first, second) = (100, 200)
   add_rebooting_device(edit world, first, count: 3)
   add_rebooting_device(edit world, second, count: 12)
@@ -47,7 +46,7 @@ test "a wrong turn that was tried for one device isn't followed up while solving
 }
 
 // Returns the smallest `max_sets` that finds a plan, or none if 200 doesn't.
-fn sets_needed(world: Numbered, starts: [Int]) -> Size? {
+fn sets_needed(world: IntWorld, starts: [Int]) -> Size? {
   limits = List.filled_by(201, limit => limit)
   least = limits.partition_point(limit => {
     (world.solve(starts, limit) catch :too_many_sets(_) { return true }) is not :plan(_)
@@ -60,7 +59,7 @@ test "random devices need no more sets together than they do apart" {
   set_time_limit(120s)
   var rng = random.new(10), compared = 0
   for _ in 0..200 {
-    var world = Numbered.new([0, recovered])
+    var world = IntWorld.new([0, recovered])
     for state in 0..40 {
       for action in 0..3 {
         for _ in 0..[0, 1, 1, 1, 1, 1, 1, 2][rng.below(8)] {

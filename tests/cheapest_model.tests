@@ -3,7 +3,9 @@
 
 import lookfirst { Plan }
 import random
-import ./puzzles { Charge, Puzzle, Rule, cost_of, has, members, random_puzzle_with_costs, world_of }
+import ./helpers/puzzles {
+  Charge, Puzzle, Rule, cost_of, has, members, random_puzzle_with_costs, world_of,
+}
 
 data Branch { seen: Int, cost: Int, set: Int }
 

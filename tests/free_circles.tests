@@ -2,7 +2,7 @@
 
 import lookfirst { World }
 import random
-import ./work { time_needed }
+import ./helpers/work { time_needed }
 
 // A stage, a lane that the script can't see without looking, and how far round a pause it is.
 type Place = (Int, Int, Int)

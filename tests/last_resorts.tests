@@ -2,21 +2,23 @@
 
 import lookfirst { Plan, World }
 import random
-import ./puzzles { Charge, Puzzle, Rule, cost_of, members, random_puzzle_with_costs, world_of }
+import ./helpers/puzzles {
+  Charge, Puzzle, Rule, cost_of, members, random_puzzle_with_costs, world_of,
+}
+import ./helpers/samples { numbers }
 
-type Named = World<Int, Text, Bool>
+// States are numbers, actions have names, and each shows only yes or no.
+type YesNoWorld = World<Int, Text, Bool>
 
 const ok = -1
 
-fn numbers(count: Size) -> List<Int> { List.filled_by(count, n => n) }
-
-fn add_last_resort(edit world: Named, action: Text, cost: Int, states: [Int], goal: Int) {
+fn add_last_resort(edit world: YesNoWorld, action: Text, cost: Int, states: [Int], goal: Int) {
   for from in states { world.add(action, from, to: goal, seen: false) }
   world.set_cost(action, cost)
 }
 
-fn bisection(faults: [Int], can_replace: Bool) -> Named {
-  var world = Named.new([ok])
+fn bisection(faults: [Int], can_replace: Bool) -> YesNoWorld {
+  var world = YesNoWorld.new([ok])
   if can_replace { add_last_resort(edit world, "replace", 500, faults, ok) }
   for fault in faults {
     for point in faults[1..] {
@@ -50,7 +52,7 @@ test "nor do two last resorts, and a small limit still gets the cheaper of them"
 
 test "a reimage doesn't keep the best so far from swapping just the broken parts" {
   states = numbers(1 << 12)
-  var world = Named.new([0])
+  var world = YesNoWorld.new([0])
   for broken in states {
     for part in 0..12 {
       is_broken = ((broken >> part) & 1) == 1

@@ -2,7 +2,7 @@
 
 import lookfirst { World }
 import random
-import ./puzzles { members, random_puzzle, world_of }
+import ./helpers/puzzles { members, random_puzzle, world_of }
 
 // A place is a lane, and a distance along it.
 type Place = (Int, Int)

@@ -3,7 +3,7 @@
 
 import lookfirst { Run }
 import random
-import ./puzzles { Puzzle, Rule, has, members, random_puzzle, world_of }
+import ./helpers/puzzles { Puzzle, Rule, has, members, random_puzzle, world_of }
 
 // Returns whether each set of states has a plan.
 fn solvable_sets(puzzle: Puzzle) -> List<Bool> {

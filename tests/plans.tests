@@ -2,9 +2,10 @@
 
 import lookfirst { Flaw, Plan, Step }
 import random
-import ./puzzles {
+import ./helpers/puzzles {
   Puzzle, cost_of, has, members, random_puzzle, random_puzzle_with_costs, world_of,
 }
+import ./helpers/samples { plan_of }
 
 // Steps may be shared, never reached or without branches, and branches are listed in any order.
 fn random_plan(edit rng: random.Rng) -> Plan<Int, Int> {
@@ -17,7 +18,7 @@ fn random_plan(edit rng: random.Rng) -> Plan<Int, Int> {
     steps[at] = :act(rng.below(2), branches)
   }
 
-  Plan.of(steps) else panic("the steps lead forward")
+  plan_of(steps)
 }
 
 // Returns the number of actions on each path from a step.

@@ -1,7 +1,7 @@
 // Listing something again changes nothing, not even how many sets the search needs.
 
 import random
-import ./puzzles { Puzzle, members, random_puzzle, world_of }
+import ./helpers/puzzles { Puzzle, members, random_puzzle, world_of }
 
 fn answer(puzzle: Puzzle, starts: [Int], max_sets: Size?) -> Text {
   match (world_of(puzzle).solve(starts, max_sets) catch e { return "{e}" }) {

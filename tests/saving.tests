@@ -2,12 +2,9 @@
 
 import json { Json }
 import lookfirst { Plan, Step, World }
+import ./helpers/samples { act }
 
 type Steps = List<Step<Text, Text>>
-
-fn act(action: Text, branches: List<(Text, Size)>) -> Step<Text, Text> {
-  :act(action, Map.of_pairs(branches))
-}
 
 fn runbook() -> Plan<Text, Text>? {
   Plan.of([

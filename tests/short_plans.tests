@@ -3,14 +3,13 @@
 
 import lookfirst { World }
 import random
-import ./puzzles { Puzzle, members, random_puzzle, world_of }
-
-type Named = World<Text, Text, Text>
+import ./helpers/puzzles { Puzzle, members, random_puzzle, world_of }
+import ./helpers/samples { TextWorld }
 
 // A tweak leaves any of 10 states out of 30, which can be shuffled into millions of other sets and
 // never told apart. Each is one action from the goal, so all of those sets look easy.
-fn tempting_world(tweakable: [Text]) -> Named {
-  var world = Named.new(["ok"])
+fn tempting_world(tweakable: [Text]) -> TextWorld {
+  var world = TextWorld.new(["ok"])
   for from in tweakable {
     for n in 0..10 { world.add("tweak", from, to: "m{n}", seen: "-") }
   }
@@ -25,7 +24,14 @@ fn tempting_world(tweakable: [Text]) -> Named {
 }
 
 // Adds an action that leaves any of 12 states, each of which is `count` resets from the goal.
-fn add_way_out(edit world: Named, from: Str, action: Str, prefix: Str, reset: Str, count: Int = 1) {
+fn add_way_out(
+  edit world: TextWorld,
+  from: Str,
+  action: Str,
+  prefix: Str,
+  reset: Str,
+  count: Int = 1,
+) {
   for n in 0..12 {
     var state = "{prefix}{n}"
     world.add(action, from, to: state, seen: "-")
@@ -111,7 +117,7 @@ test "a free wrong turn is given up once another outcome of its action proves de
 
 // Returns the sets that may follow each action that's allowed in all of these states. This and the
 // next two are a slow model of the rule, and use nothing of the search's.
-fn choices(world: Named, states: [Text]) -> List<List<List<Text>>> {
+fn choices(world: TextWorld, states: [Text]) -> List<List<List<Text>>> {
   moves = world.moves.get(states[0]) else return []
   var found = List<List<List<Text>>>()
   for action, _ in moves {
@@ -129,14 +135,14 @@ fn choices(world: Named, states: [Text]) -> List<List<List<Text>>> {
   found
 }
 
-fn has_plan_within(world: Named, states: [Text], depth: Int) -> Bool {
+fn has_plan_within(world: TextWorld, states: [Text], depth: Int) -> Bool {
   if states.all(state => world.is_goal(state)) { return true }
   depth > 0
     and choices(world, states)
       .any(sets => sets.all(next => has_plan_within(world, next, depth - 1)))
 }
 
-fn count_sets_within(world: Named, start: Text, depth: Int) -> Size {
+fn count_sets_within(world: TextWorld, start: Text, depth: Int) -> Size {
   var sets = Set<List<Text>>.of([[start]])
   for _ in 0..depth {
     for states in sets.keys() {
@@ -149,7 +155,7 @@ fn count_sets_within(world: Named, start: Text, depth: Int) -> Size {
 
 // Adds a way from "s" to the goal through a puzzle, whose every state has 12 copies that look
 // alike.
-fn add_puzzle(edit world: Named, puzzle: Puzzle, starts: [Int]) {
+fn add_puzzle(edit world: TextWorld, puzzle: Puzzle, starts: [Int]) {
   for n in 0..12 {
     for start in starts {
       world.add("reboot", from: "s", to: "p{start}.{n}", seen: "-")
@@ -165,7 +171,7 @@ fn add_puzzle(edit world: Named, puzzle: Puzzle, starts: [Int]) {
 
 // Adds a wrong turn from "s" through `length` sets of `width` states. One more action then leads to
 // any of 11,175 pairs, which look easy and have no plan.
-fn add_wide_turn(edit world: Named, length: Int, width: Int) {
+fn add_wide_turn(edit world: TextWorld, length: Int, width: Int) {
   for lane in 0..width {
     var state: Text = "s"
     for at in 0..length {

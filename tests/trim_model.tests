@@ -2,14 +2,15 @@
 
 import lookfirst { Plan, Step }
 import random
-import ./puzzles { Puzzle, Rule, members, world_of }
+import ./helpers/puzzles { Puzzle, Rule, members, world_of }
+import ./helpers/samples { plan_of }
 
-type Numbered = Plan<Int, Int>
+type IntPlan = Plan<Int, Int>
 
 // What all the runs do: the steps and branches that they take, and the steps that change the state.
 data Trail { steps: Set<Int> = Set(), branches: Set<(Int, Int)> = Set(), changes: Set<Int> = Set() }
 
-fn Trail.follow(edit self, puzzle: Puzzle, plan: Numbered, at: Int, state: Int) {
+fn Trail.follow(edit self, puzzle: Puzzle, plan: IntPlan, at: Int, state: Int) {
   @steps.add(at)
   :act(action, branches) = plan.steps[at] else return
   for rule in puzzle.rules.filter(rule => rule.action == action and rule.from == state) {
@@ -19,14 +20,14 @@ fn Trail.follow(edit self, puzzle: Puzzle, plan: Numbered, at: Int, state: Int) 
   }
 }
 
-fn trail_of(puzzle: Puzzle, starts: [Int], plan: Numbered) -> Trail {
+fn trail_of(puzzle: Puzzle, starts: [Int], plan: IntPlan) -> Trail {
   var trail = Trail {}
   for start in starts { trail.follow(puzzle, plan, 0, start) }
   trail
 }
 
 // Follows the rules for trimming to the letter.
-fn model_trim(puzzle: Puzzle, starts: [Int], plan: Numbered) -> Numbered {
+fn model_trim(puzzle: Puzzle, starts: [Int], plan: IntPlan) -> IntPlan {
   trail = trail_of(puzzle, starts, plan)
   var left = trail.steps.keys().sorted(), first = 0, links = List<(Int, Int, Int)>()
   for at, step in plan.steps {
@@ -54,7 +55,7 @@ fn model_trim(puzzle: Puzzle, starts: [Int], plan: Numbered) -> Numbered {
     :act(action, Map.of(own, link => (link.1, Size(left.find(link.2) else panic("it stays")))))
   })
 
-  Plan.of(steps) else panic("the steps lead forward")
+  plan_of(steps)
 }
 
 // Actions 0 and 1 only look. Most states are goals, so that many plans work.
@@ -73,7 +74,7 @@ fn forgiving_puzzle(edit rng: random.Rng) -> Puzzle {
 }
 
 // Steps may be shared or never reached, and most have every branch, in any order.
-fn bushy_plan(edit rng: random.Rng) -> Numbered {
+fn bushy_plan(edit rng: random.Rng) -> IntPlan {
   size = 1 + rng.below(10)
   var steps = List.filled(size, Step<Int, Int>.done), observations = [0, 1, 2]
   for at in 0..size - 1 {
@@ -87,11 +88,11 @@ fn bushy_plan(edit rng: random.Rng) -> Numbered {
     steps[at] = :act(rng.below(4), branches)
   }
 
-  Plan.of(steps) else panic("the steps lead forward")
+  plan_of(steps)
 }
 
 // These have to hold however the rules are read.
-fn expect_fully_trimmed(puzzle: Puzzle, starts: [Int], plan: Numbered) {
+fn expect_fully_trimmed(puzzle: Puzzle, starts: [Int], plan: IntPlan) {
   world = world_of(puzzle)
   expect world.find_flaw(starts, plan) is none
   expect world.trim(starts, plan) is :plan(again) and "{again}" == "{plan}"

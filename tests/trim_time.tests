@@ -2,7 +2,7 @@
 
 import lookfirst { Plan, Step, World }
 import random
-import ./work { time_needed }
+import ./helpers/work { time_needed }
 
 const look = 0
 const shift = 1
