@@ -1,12 +1,7 @@
+import ./tests/helpers/answers { answer_text }
 import ./tests/helpers/samples { text_world }
 
-fn answer(lines: [Str], starts: [Text]) -> Text {
-  match text_world(lines).solve(starts) {
-    :plan(plan) => "{plan}"
-    :unresolved(states) => "unresolved: {states.join(" ")}"
-    :unresolved_among(_) => panic("there's no limit")
-  }
-}
+fn answer(lines: [Str], starts: [Text]) -> Text { answer_text(text_world(lines), starts) }
 
 test "a plan looks before it takes an action that only some states allow" {
   expect answer(["look a a red", "look b b blue", "fix_a a ok -", "fix_b b ok -"], ["a", "b"])

@@ -1,13 +1,5 @@
+import ./tests/helpers/answers { cheapest_text }
 import ./tests/helpers/samples { TextWorld, text_world }
-
-fn cheapest_text(world: TextWorld, starts: [Text], max_sets: Size? = none) -> Text {
-  match world.solve_cheapest(starts, max_sets) {
-    :cheapest(plan, price) => "cheapest at {price}\n{plan}"
-    :best_so_far(plan, price) => "best so far at {price}\n{plan}"
-    :unresolved(states) => "unresolved: {states.join(" ")}"
-    :unresolved_among(states) => "among: {states.join(" ")}"
-  }
-}
 
 test "the cheapest plan looks first, unless one action is just as cheap" {
   var world = text_world([

@@ -1,4 +1,4 @@
-import ./tests/helpers/samples { TextWorld, act, plan_of, router }
+import ./tests/helpers/samples { TextWorld, act, plan_of, router, runbook, runbook_world }
 
 fn trimmed(world: TextWorld, starts: [Text], plan: Plan<Text, Text>) -> Plan<Text, Text> {
   :plan(shorter) = world.trim(starts, plan) else panic("the plan has no flaw")
@@ -176,23 +176,8 @@ test "so does what's only there to deal with such a step's effects" {
 }
 
 test "a quick repair stays, though the last resort would do without it" {
-  var world = TextWorld.new(["ok"])
-  for to in ["ok", "hung"] { world.add("reboot", from: "hung", to, seen: "sent") }
-  world.add("reboot", from: "off", to: "off", seen: "refused")
-  world.add("ping", from: "ok", to: "ok", seen: "reply")
-  world.add("ping", from: "hung", to: "hung", seen: "timeout")
-  world.add("reimage", from: "hung", to: "ok", seen: "-")
-  world.add("power", from: "off", to: "ok", seen: "-")
-  world.set_cost("reboot", 5)
-  world.set_cost("reimage", 240)
-  plan = plan_of([
-    act("reboot", [("sent", 1), ("refused", 3)]),
-    act("ping", [("reply", 4), ("timeout", 2)]),
-    act("reimage", [("-", 4)]),
-    act("power", [("-", 4)]),
-    :done,
-  ])
-
+  world = runbook_world()
+  plan = runbook()
   expect "{trimmed(world, ["hung"], plan)}" == """
     0: reboot (sent -> 1)
     1: ping (reply -> 3, timeout -> 2)

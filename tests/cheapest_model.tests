@@ -4,7 +4,8 @@
 import lookfirst { Plan }
 import random
 import ./helpers/puzzles {
-  Charge, Puzzle, Rule, cost_of, has, members, random_puzzle_with_costs, world_of,
+  Below16, Below3, Below4, Charge, Puzzle, Rule, cost_of, has, members, random_puzzle_with_costs,
+  random_set, world_of,
 }
 
 data Branch { seen: Int, cost: Int, set: Int }
@@ -127,10 +128,6 @@ test "a plan is cheapest, and then shortest, at every point in random worlds" {
   expect savings > 3000
 }
 
-type Below3 = Int where 0 <= it < 3
-type Below4 = Int where 0 <= it < 4
-type Below16 = Int where 0 <= it < 16
-
 test "it agrees with the model of prices on generated worlds" (
   goals: Below16,
   rules: List<(Below3, Below4, Below4, Below3, Below4)>,
@@ -150,7 +147,7 @@ test "at each limit it does as `solve` does or better, and a larger limit is nev
     puzzle = random_puzzle_with_costs(edit rng)
     world = world_of(puzzle)
     best = best_worths(puzzle)
-    set = 1 + rng.below(best.size - 1)
+    set = random_set(puzzle, edit rng)
     starts = members(set)
     var last_price = no_plan, marked: Text? = none
     for max_sets in 0..best.size {

@@ -3,7 +3,7 @@
 import lookfirst { Plan, World }
 import random
 import ./helpers/puzzles {
-  Charge, Puzzle, Rule, cost_of, members, random_puzzle_with_costs, world_of,
+  Charge, Puzzle, Rule, cost_of, random_puzzle_with_costs, random_starts, world_of,
 }
 import ./helpers/samples { numbers }
 
@@ -136,7 +136,7 @@ test "at each limit, the best so far is no dearer than what's found without the 
   for _ in 0..4000 {
     puzzle = puzzle_with_last_resorts(edit rng)
     world = world_of(puzzle)
-    starts = members(1 + rng.below((1 << puzzle.state_count) - 1))
+    starts = random_starts(puzzle, edit rng)
     promises = promised_prices(puzzle, starts)
     var last_price = promises[0].0
     for max_sets in 0..1 << puzzle.state_count {

@@ -1,8 +1,9 @@
 // What `max_sets` allows, in worlds whose sets can be counted by hand and in random ones.
 
-import lookfirst { World }
+import lookfirst { SolveError, World }
 import random
-import ./helpers/puzzles { members, random_puzzle, world_of }
+import ./helpers/answers { answer_text }
+import ./helpers/puzzles { random_puzzle, random_starts, world_of }
 
 // A place is a lane, and a distance along it.
 type Place = (Int, Int)
@@ -25,11 +26,7 @@ fn lanes(length: Int) -> World<Place, Text, Bool> {
 }
 
 fn unresolved_lanes(length: Int, max_sets: Size) -> Text {
-  match lanes(length).solve([(0, 0), (1, 0), (2, 0)], max_sets) {
-    :plan(_) => panic("no door leads out of all three lanes")
-    :unresolved(places) => "{places.map(((lane, _)) => lane)}"
-    :unresolved_among(places) => "among {places.map(((lane, _)) => lane)}"
-  }
+  answer_text(lanes(length), [(0, 0), (1, 0), (2, 0)], max_sets)
 }
 
 test "a plan is found with just the sets that it needs, and not with one fewer" {
@@ -42,8 +39,8 @@ test "a plan is found with just the sets that it needs, and not with one fewer" 
 
 test "a plan is ruled out with just the sets that it needs, and not with one fewer" {
   length = each(0, 1, 40, 2000)
-  expect unresolved_lanes(length, max_sets: length + 1) == "among [0, 1, 2]"
-  expect unresolved_lanes(length, max_sets: length) fails :too_many_sets(limit) and limit == length
+  expect unresolved_lanes(length, max_sets: length + 1) == "among: (0, 0) (1, 0) (2, 0)"
+  expect unresolved_lanes(length, max_sets: length) == "{SolveError.too_many_sets(length)}"
 }
 
 test "narrowing has only the sets that the searches before it left" {
@@ -51,13 +48,13 @@ test "narrowing has only the sets that the searches before it left" {
 
   // Lanes 0, 1 and 2 have no plan. Then 2 has one, 0 and 1 have one, and 1 and 2 have none.
   needed = (length + 1) + (length + 2) + (length + 2) + (length + 1)
-  expect unresolved_lanes(length, max_sets: needed) == "among [1, 2]"
-  expect unresolved_lanes(length, max_sets: needed - 1) == "among [0, 1, 2]"
+  expect unresolved_lanes(length, max_sets: needed) == "among: (1, 0) (2, 0)"
+  expect unresolved_lanes(length, max_sets: needed - 1) == "among: (0, 0) (1, 0) (2, 0)"
 
   // Both are known to be to blame once 2 has a plan, and then 1.
   finished = needed + 2 * (length + 2)
-  expect unresolved_lanes(length, max_sets: finished) == "[1, 2]"
-  expect unresolved_lanes(length, max_sets: finished - 1) == "among [1, 2]"
+  expect unresolved_lanes(length, max_sets: finished) == "unresolved: (1, 0) (2, 0)"
+  expect unresolved_lanes(length, max_sets: finished - 1) == "among: (1, 0) (2, 0)"
 }
 
 test "each branch's set counts, but one that a search meets again counts once" {
@@ -79,7 +76,7 @@ test "as max_sets grows, the answer only gets nearer to the one with no limit, a
     puzzle = random_puzzle(edit rng)
     world = world_of(puzzle)
     set_count = (1 << puzzle.state_count) - 1
-    starts = members(1 + rng.below(set_count))
+    starts = random_starts(puzzle, edit rng)
     unlimited = world.solve(starts)
     var blamed = starts, has_answered = false
     for max_sets in 0..=1000 {

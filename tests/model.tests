@@ -3,7 +3,9 @@
 
 import lookfirst { Run }
 import random
-import ./helpers/puzzles { Puzzle, Rule, has, members, random_puzzle, world_of }
+import ./helpers/puzzles {
+  Below16, Below3, Below4, Puzzle, Rule, has, members, random_puzzle, random_set, world_of,
+}
 
 // Returns whether each set of states has a plan.
 fn solvable_sets(puzzle: Puzzle) -> List<Bool> {
@@ -93,7 +95,7 @@ test "whatever max_sets is, an answer agrees with the model" {
     puzzle = random_puzzle(edit rng)
     world = world_of(puzzle)
     solvable = solvable_sets(puzzle)
-    starts = 1 + rng.below(solvable.size - 1)
+    starts = random_set(puzzle, edit rng)
     for max_sets in 0..30 {
       answer = world.solve(members(starts), max_sets) catch :too_many_sets(_) { continue }
       match answer {
@@ -107,10 +109,6 @@ test "whatever max_sets is, an answer agrees with the model" {
     }
   }
 }
-
-type Below3 = Int where 0 <= it < 3
-type Below4 = Int where 0 <= it < 4
-type Below16 = Int where 0 <= it < 16
 
 test "it agrees with the model on generated worlds" (
   goals: Below16,

@@ -3,7 +3,7 @@
 import lookfirst { Flaw, Plan, Step }
 import random
 import ./helpers/puzzles {
-  Puzzle, cost_of, has, members, random_puzzle, random_puzzle_with_costs, world_of,
+  Puzzle, cost_of, has, members, random_puzzle, random_puzzle_with_costs, random_starts, world_of,
 }
 import ./helpers/samples { plan_of }
 
@@ -82,7 +82,7 @@ test "a flaw in a plan whose world has changed is one that can happen" {
   var rng = random.new(6), still_working = 0, late_flaws = 0
   for _ in 0..2000 {
     var puzzle = random_puzzle(edit rng)
-    starts = members(1 + rng.below((1 << puzzle.state_count) - 1))
+    starts = random_starts(puzzle, edit rng)
     :plan(plan) = world_of(puzzle).solve(starts) else continue
     changed = rng.below(puzzle.rules.size)
     match rng.below(3) {
@@ -115,7 +115,7 @@ test "from any starts, a plan has the price of its dearest run, or else its flaw
   for _ in 0..500 {
     puzzle = random_puzzle_with_costs(edit rng)
     world = world_of(puzzle)
-    planned = members(1 + rng.below((1 << puzzle.state_count) - 1))
+    planned = random_starts(puzzle, edit rng)
     plan = if world.solve(planned) is :plan(found) { found } else { random_plan(edit rng) }
     for set in 1..1 << puzzle.state_count {
       starts = members(set)

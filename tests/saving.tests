@@ -2,35 +2,15 @@
 
 import json { Json }
 import lookfirst { Plan, Step, World }
-import ./helpers/samples { act }
+import ./helpers/samples { act, runbook, runbook_world }
 
 type Steps = List<Step<Text, Text>>
 
-fn runbook() -> Plan<Text, Text>? {
-  Plan.of([
-    act("reboot", [("sent", 1), ("refused", 3)]),
-    act("ping", [("reply", 4), ("timeout", 2)]),
-    act("reimage", [("-", 4)]),
-    act("power", [("-", 4)]),
-    :done,
-  ])
-}
-
 test "a runbook that's saved and read back prints the same, and has the same price" {
-  var world = World<Text, Text, Text>.new(["ok"])
-  for to in ["ok", "hung"] { world.add("reboot", from: "hung", to, seen: "sent") }
-  world.add("reboot", from: "off", to: "off", seen: "refused")
-  world.add("ping", from: "ok", to: "ok", seen: "reply")
-  world.add("ping", from: "hung", to: "hung", seen: "timeout")
-  world.add("reimage", from: "hung", to: "ok", seen: "-")
-  world.add("power", from: "off", to: "ok", seen: "-")
-  world.set_cost("reboot", 5)
-  world.set_cost("reimage", 240)
-
-  plan = try runbook()
+  plan = runbook()
   again = try Plan.of(json.decode<Steps>(json.encode(plan.steps)))
   expect "{again}" == "{plan}"
-  expect world.price(["hung", "off"], again) == :price(246)
+  expect runbook_world().price(["hung", "off"], again) == :price(246)
 }
 
 test "steps are saved in the form that README.md shows, so old runbooks can still be read" {
@@ -45,14 +25,14 @@ test "observations that are numbers come back in their order" {
 }
 
 test "saved steps that are edited to go round in a circle, or off the end, make no plan" {
-  saved = json.encode((try runbook()).steps)
+  saved = json.encode(runbook().steps)
   edited = saved.replace(`"timeout":2`, `"timeout":` + each("0", "1", "5"))
   expect Plan.of(json.decode<Steps>(edited)) is none
   expect json.decode<Steps>(saved.replace(`"timeout":2`, `"timeout":-1`)) fails json.Error { .. }
 }
 
 test "text that's cut short can't be read" {
-  saved = json.encode((try runbook()).steps)
+  saved = json.encode(runbook().steps)
   for size in 0..saved.size {
     expect json.decode<Steps>(saved.first_bytes(size)) fails json.Error { .. }
   }

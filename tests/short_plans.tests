@@ -3,7 +3,7 @@
 
 import lookfirst { World }
 import random
-import ./helpers/puzzles { Puzzle, members, random_puzzle, world_of }
+import ./helpers/puzzles { Puzzle, members, random_puzzle, random_starts, world_of }
 import ./helpers/samples { TextWorld }
 
 // A tweak leaves any of 10 states out of 30, which can be shuffled into millions of other sets and
@@ -197,7 +197,7 @@ test "a random plan among wrong turns is found within the sets that its depth al
   var rng = random.new(12), long_searches = 0, deep_plans = 0
   for _ in 0..300 {
     puzzle = random_puzzle(edit rng)
-    starts = members(1 + rng.below((1 << puzzle.state_count) - 1))
+    starts = random_starts(puzzle, edit rng)
     if world_of(puzzle).solve(starts) is not :plan(_) { continue }
     tweakable = members(rng.below(1 << puzzle.state_count))
       .flat_map(state => List.filled_by(12, n => "p{state}.{n}"))

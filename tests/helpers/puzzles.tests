@@ -11,6 +11,11 @@ pub data Charge { action: Int, seen: Int?, cost: Int }
 // States are numbered from 0, and a set of them is a number with one bit for each.
 pub data Puzzle { state_count: Int, goals: Int, rules: List<Rule>, charges: List<Charge> = [] }
 
+// These keep generated puzzles small.
+pub type Below3 = Int where 0 <= it < 3
+pub type Below4 = Int where 0 <= it < 4
+pub type Below16 = Int where 0 <= it < 16
+
 pub fn members(set: Int) -> List<Int> {
   List.filled_by(8, state => state).filter(state => has(set, state))
 }
@@ -70,4 +75,13 @@ pub fn random_puzzle_with_costs(edit rng: random.Rng) -> Puzzle {
   }
 
   puzzle
+}
+
+// Draws any set of the puzzle's states but the empty one.
+pub fn random_set(puzzle: Puzzle, edit rng: random.Rng) -> Int {
+  1 + rng.below((1 << puzzle.state_count) - 1)
+}
+
+pub fn random_starts(puzzle: Puzzle, edit rng: random.Rng) -> List<Int> {
+  members(random_set(puzzle, edit rng))
 }

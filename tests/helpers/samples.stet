@@ -44,3 +44,27 @@ pub fn router() -> TextWorld {
   world.set_cost("plug in", 3)
   world
 }
+
+// A server is hung or off. A reboot may mend a hang, and a reimage is sure to.
+pub fn runbook_world() -> TextWorld {
+  var world = TextWorld.new(["ok"])
+  for to in ["ok", "hung"] { world.add("reboot", from: "hung", to, seen: "sent") }
+  world.add("reboot", from: "off", to: "off", seen: "refused")
+  world.add("ping", from: "ok", to: "ok", seen: "reply")
+  world.add("ping", from: "hung", to: "hung", seen: "timeout")
+  world.add("reimage", from: "hung", to: "ok", seen: "-")
+  world.add("power", from: "off", to: "ok", seen: "-")
+  world.set_cost("reboot", 5)
+  world.set_cost("reimage", 240)
+  world
+}
+
+pub fn runbook() -> Plan<Text, Text> {
+  plan_of([
+    act("reboot", [("sent", 1), ("refused", 3)]),
+    act("ping", [("reply", 4), ("timeout", 2)]),
+    act("reimage", [("-", 4)]),
+    act("power", [("-", 4)]),
+    :done,
+  ])
+}
