@@ -131,19 +131,3 @@ test "the best so far is the ordinary plan if that drops a look which the sets m
   expect cheapest_text(world, ["a", "b"], max_sets: 6)
     == "best so far at 2\n0: stop (- -> 1)\n1: boot (- -> 2)\n2: done"
 }
-
-test "the searches without last resorts share one allowance, as large as the limit" {
-  // A long way that looks cheaper takes up the first allowance. Doing without the replacement
-  // takes 2 sets, and then doing without the reimage takes 3.
-  var world = text_world([
-    "replace c0 ok -", "replace 500", "reimage c0 ok -", "reimage 240",
-    "step c0 c1 -", "step 0", "drain c0 idle -", "restart idle ok -",
-  ])
-  for n in 1..=20 {
-    world.add("step", from: "c0", to: "c{n}", seen: "{n}")
-    world.add("step", from: "c{n}", to: if n == 20 { "ok" } else { "c{n + 1}" }, seen: "-")
-  }
-
-  expect world.solve_cheapest(["c0"], max_sets: 4) is :best_so_far(_, 240)
-  expect world.solve_cheapest(["c0"], max_sets: 5) is :best_so_far(_, 2)
-}

@@ -137,7 +137,7 @@ test "a repair stays even if it's known what it will show" {
   expect "{trimmed(world, ["corrupt"], plan)}" == "0: reflash (green -> 1)\n1: done"
 }
 
-test "a step stays if the next wouldn't be allowed, or would lack a branch, without it" {
+test "a step that changes the state stays, with just the branch that's taken" {
   var world = TextWorld.new(["ok"])
   world.add("drain", from: "busy", to: "idle", seen: "drained")
   world.add("restart", from: "idle", to: "ok", seen: "clean")
@@ -151,7 +151,7 @@ test "a step stays if the next wouldn't be allowed, or would lack a branch, with
     == "0: drain (drained -> 1)\n1: restart (clean -> 2)\n2: done"
 }
 
-test "a step that changes the state stays, even if the plan would work without it" {
+test "such a step stays even if the plan would work without it" {
   var world = router()
   world.add("dump", from: "hung", to: "dumped", seen: "deadlock")
   world.add("reboot", from: "dumped", to: "ok", seen: "green")

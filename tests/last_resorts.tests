@@ -5,7 +5,7 @@ import random
 import ./helpers/puzzles {
   Charge, Puzzle, Rule, cost_of, random_puzzle_with_costs, random_starts, world_of,
 }
-import ./helpers/samples { numbers }
+import ./helpers/samples { numbers, text_world }
 
 // States are numbers, actions have names, and each shows only yes or no.
 type YesNoWorld = World<Int, Text, Bool>
@@ -65,6 +65,22 @@ test "a reimage doesn't keep the best so far from swapping just the broken parts
 
   add_last_resort(edit world, "reimage", 240, states, goal: 0)
   expect world.solve_cheapest(states, max_sets: each(10_000, 100_000)) is :best_so_far(_, 24)
+}
+
+test "the searches without last resorts share one allowance, as large as the limit" {
+  // A long way that looks cheaper takes up the first allowance. Doing without the replacement
+  // takes 2 sets, and then doing without the reimage takes 3.
+  var world = text_world([
+    "replace c0 ok -", "replace 500", "reimage c0 ok -", "reimage 240",
+    "step c0 c1 -", "step 0", "drain c0 idle -", "restart idle ok -",
+  ])
+  for n in 1..=20 {
+    world.add("step", from: "c0", to: "c{n}", seen: "{n}")
+    world.add("step", from: "c{n}", to: if n == 20 { "ok" } else { "c{n + 1}" }, seen: "-")
+  }
+
+  expect world.solve_cheapest(["c0"], max_sets: 4) is :best_so_far(_, 240)
+  expect world.solve_cheapest(["c0"], max_sets: 5) is :best_so_far(_, 2)
 }
 
 // Each last resort is listed anywhere among the other actions, and may be dearer still in a state

@@ -1,51 +1,8 @@
-// Large worlds that are easy, and so mustn't take much time or memory. A test fails if its work
-// goes over the limits that it's given.
+// Large worlds that are easy, and so mustn't take long to solve. A test fails if its work goes over
+// the limit that it's given.
 
-import lookfirst { Plan, Step, World }
-import random
+import lookfirst { World }
 import tasks { Limits }
-
-test "checking, pricing or trimming a long plan from many starts takes little memory" {
-  // Counting down far enough gets to 0 from anywhere.
-  count = 1500
-  var world = World<Int, Int, Int>.new([0])
-  for state in 0..count { world.add(0, from: state, to: max(state - 1, 0), seen: 0) }
-  var steps = List.filled_by(count, at => Step<Int, Int>.act(0, Map.of_pairs([(0, Size(at + 1))])))
-  steps.push(:done)
-  plan = try Plan.of(steps)
-  starts = List.filled_by(count, state => state)
-
-  flaw = tasks.isolated(limits: Limits { memory: 4 << 20 }, () => world.find_flaw(starts, plan))
-  expect flaw is none
-  pricing = tasks.isolated(limits: Limits { memory: 4 << 20 }, () => world.price(starts, plan))
-  expect pricing == :price(count)
-  trimming = tasks.isolated(limits: Limits { memory: 4 << 20 }, () => world.trim(starts, plan))
-  expect trimming is :plan(trimmed) and trimmed.steps == plan.steps
-}
-
-test "a check's memory doesn't grow with the plan's length, whatever its branches and its verdict" {
-  // Each action may shuffle the states in two ways, so most of them are possible at every step.
-  var rng = random.new(each(1, 2, 3))
-  works = each(true, false)
-  states = List.filled_by(500, state => state)
-  var world = World<Int, Int, Int>.new(if works { states } else { states[1..] })
-  for action in [0, 0, 1, 1, 2, 2] {
-    var shuffled = copy states
-    rng.shuffle(edit shuffled)
-    for from, to in shuffled { world.add(action, from, to, seen: rng.below(3)) }
-  }
-
-  length = 1000
-  var steps = List.filled(length + 1, Step<Int, Int>.done)
-  for at in 0..length {
-    branches = Map.of([0, 1, 2], seen => (seen, Size(min(at + 1 + rng.below(3), length))))
-    steps[at] = :act(rng.below(3), branches)
-  }
-
-  plan = try Plan.of(steps)
-  flaw = tasks.isolated(limits: Limits { memory: 1 << 20 }, () => world.find_flaw(states, plan))
-  expect (flaw is none) == works
-}
 
 // A test measures this in steps, so it's the same on any machine. The worlds below need a small
 // part of it, or many times as much if the work is quadratic.

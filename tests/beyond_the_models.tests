@@ -1,4 +1,4 @@
-// Worlds that are too large for the model. `solve` panics if its answer fails its check, so these
+// Worlds that are too large for the models. `solve` panics if its answer fails its check, so these
 // need only look at what that check leaves out.
 
 import lookfirst { World }
