@@ -1,4 +1,4 @@
-import ./tests/helpers/samples { act, plan_of }
+import ./tests/helpers/samples { act, plan_of, text_world }
 
 fn two_faults() -> World<Text, Text, Text> {
   var world = World<Text, Text, Text>.new(["ok"])
@@ -28,6 +28,14 @@ fn look_first() -> Plan<Text, Text> {
 test "a price counts only the branches that the starts can reach" {
   expect two_faults().price(["a", "b"], look_first()) == :price(101)
   expect two_faults().price(["b"], look_first()) == :price(6)
+}
+
+test "a price doesn't add up two costs that no one run pays" {
+  var world = text_world(["try s a x", "try s b y", "fix a ok quick", "fix b ok slow"])
+  world.set_cost_when_seen("try", "x", 50)
+  world.set_cost_when_seen("fix", "slow", 30)
+  plan = plan_of([act("try", [("x", 1), ("y", 1)]), act("fix", [("quick", 2), ("slow", 2)]), :done])
+  expect world.price(["s"], plan) == :price(51)
 }
 
 test "a plan with a flaw has no price" {

@@ -1,4 +1,4 @@
-import ./tests/helpers/answers { cheapest_text }
+import ./tests/helpers/answers { answer_text, cheapest_text }
 import ./tests/helpers/samples { TextWorld, text_world }
 
 test "the cheapest plan looks first, unless one action is just as cheap" {
@@ -130,4 +130,20 @@ test "the best so far is the ordinary plan if that drops a look which the sets m
   ])
   expect cheapest_text(world, ["a", "b"], max_sets: 6)
     == "best so far at 2\n0: stop (- -> 1)\n1: boot (- -> 2)\n2: done"
+}
+
+test "both searches give the same answers in a world with no goals" {
+  var world = TextWorld.new([])
+  world.add("step", from: "a", to: "b", seen: "-")
+  world.add("step", from: "b", to: "a", seen: "-")
+  cases: List<(List<Text>, Size?, Text)> = [
+    (["a"], none, "unresolved: a"),
+    (["a"], some(1), "unresolved: a"),
+    (["a"], some(0), "no answer was found within max_sets, which is 0"),
+    ([], some(0), "there are no starting states"),
+  ]
+  for (starts, max_sets, expected) in cases {
+    expect answer_text(world, starts, max_sets) == expected
+    expect cheapest_text(world, starts, max_sets) == expected
+  }
 }

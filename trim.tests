@@ -1,4 +1,6 @@
-import ./tests/helpers/samples { TextWorld, act, plan_of, router, runbook, runbook_world }
+import ./tests/helpers/samples {
+  TextWorld, act, plan_of, router, runbook, runbook_world, text_world,
+}
 
 fn trimmed(world: TextWorld, starts: [Text], plan: Plan<Text, Text>) -> Plan<Text, Text> {
   :plan(shorter) = world.trim(starts, plan) else panic("the plan has no flaw")
@@ -224,4 +226,10 @@ test "a busy server is still drained before it's restarted" {
   plan = plan_of([act("drain", [("drained", 1), ("green", 2)]), restart, :done])
   expect "{trimmed(world, ["busy"], plan)}"
     == "0: drain (drained -> 1)\n1: restart (- -> 2)\n2: done"
+}
+
+test "a step that exchanges two states stays, though the same two are possible after it" {
+  world = text_world(["flip a b click", "flip b a click", "reset a ok -", "reset b ok -"])
+  plan = plan_of([act("flip", [("click", 1), ("jam", 2)]), act("reset", [("-", 2)]), :done])
+  expect "{trimmed(world, ["a", "b"], plan)}" == "0: flip (click -> 1)\n1: reset (- -> 2)\n2: done"
 }

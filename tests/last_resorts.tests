@@ -2,10 +2,11 @@
 
 import lookfirst { Plan, World }
 import random
+import ./helpers/answers { cheapest_text }
 import ./helpers/puzzles {
   Charge, Puzzle, Rule, cost_of, random_puzzle_with_costs, random_starts, world_of,
 }
-import ./helpers/samples { numbers, text_world }
+import ./helpers/samples { TextWorld, numbers, text_world }
 
 // States are numbers, actions have names, and each shows only yes or no.
 type YesNoWorld = World<Int, Text, Bool>
@@ -81,6 +82,48 @@ test "the searches without last resorts share one allowance, as large as the lim
 
   expect world.solve_cheapest(["c0"], max_sets: 4) is :best_so_far(_, 240)
   expect world.solve_cheapest(["c0"], max_sets: 5) is :best_so_far(_, 2)
+}
+
+// From c0 there's a reimage, two swaps, three cheap actions, and a free walk that's too long for a
+// small limit.
+fn four_ways(swap_cost: Int) -> TextWorld {
+  var world = text_world([
+    "reimage c0 ok -", "reimage 240", "swap c0 half -", "swap half ok -",
+    "drain c0 idle -", "stop idle off -", "boot off ok -",
+  ])
+  for n in 0..100 {
+    world.add("walk", from: "c{n}", to: if n == 99 { "ok" } else { "c{n + 1}" }, seen: "-")
+  }
+
+  world.set_cost("swap", swap_cost)
+  world.set_cost("walk", 0)
+  world
+}
+
+const by_draining =
+  "best so far at 3\n0: drain (- -> 1)\n1: stop (- -> 2)\n2: boot (- -> 3)\n3: done"
+
+const by_swapping = "best so far at 238\n0: swap (- -> 1)\n1: swap (- -> 2)\n2: done"
+
+test "the further searches go on while the allowance lasts, however often a start is listed" {
+  world = four_ways(swap_cost: 119)
+  starts = List<Text>.filled(each(1, 3), "c0")
+  for max_sets in [7, 10] { expect cheapest_text(world, starts, max_sets) == by_draining }
+  expect cheapest_text(world, starts, max_sets: 6) == by_swapping
+}
+
+test "the further searches stop at a plan that only ties with the one before" {
+  expect cheapest_text(four_ways(swap_cost: 120), ["c0"], max_sets: 10)
+    == "best so far at 240\n0: reimage (- -> 1)\n1: done"
+}
+
+test "an action is left out for its dearest outcome, even in a state that nothing leads to" {
+  var world = four_ways(swap_cost: 119)
+  world.add("boot", from: "attic", to: "ok", seen: "smoke")
+  world.set_cost_when_seen("boot", "smoke", 118)
+  expect cheapest_text(world, ["c0"], max_sets: 10) == by_draining
+  world.set_cost_when_seen("boot", "smoke", 119)
+  expect cheapest_text(world, ["c0"], max_sets: 10) == by_swapping
 }
 
 // Each last resort is listed anywhere among the other actions, and may be dearer still in a state

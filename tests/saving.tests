@@ -18,8 +18,9 @@ test "steps are saved in the form that README.md shows, so old runbooks can stil
   expect json.encode(steps) == `[{"act":["reboot",{"green":1}]},"done"]`
 }
 
-test "observations that are numbers come back in their order" {
+test "observations that are numbers are saved as pairs, and come back in their order" {
   plan = try Plan<Text, Int>.of([:act("read", Map.of([7, -3], seen => (seen, Size(1)))), :done])
+  expect json.encode(plan.steps) == `[{"act":["read",[[7,1],[-3,1]]]},"done"]`
   again = try Plan.of(json.decode<List<Step<Text, Int>>>(json.encode(plan.steps)))
   expect "{again}" == "0: read (7 -> 1, -3 -> 1)\n1: done"
 }
@@ -36,6 +37,16 @@ test "text that's cut short can't be read" {
   for size in 0..saved.size {
     expect json.decode<Steps>(saved.first_bytes(size)) fails json.Error { .. }
   }
+}
+
+test "two branches for one observation can't be read, and nor can an unknown kind of step" {
+  saved = each(`[{"act":["a",{"x":1,"x":2}]},"done","done"]`, `["stop"]`)
+  expect json.decode<Steps>(saved) fails json.Error { .. }
+}
+
+test "an empty list can be read, but it takes a step to make a plan" {
+  expect Plan.of(json.decode<Steps>("[]")) is none
+  expect Plan.of(json.decode<Steps>(`["done"]`)) is some(plan) and "{plan}" == "0: done"
 }
 
 fn expect_round_trip<Action: Key + Copy + Owned + Json, Seen: Key + Copy + Owned + Json>(
