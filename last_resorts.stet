@@ -32,12 +32,8 @@ fn World.without_last_resorts(
   price = @price_of_working(starts, ordinary)
   var best = Priced { plan: ordinary, price }, sets_left = allowance
   while best.plan.actions().map(action => dearest[action]).max() is some(ceiling) {
-    // Numbers settle ties, so these have to be the ones that `solve` would give to what's left.
-    var numbering = Numbering<State, Action, Observation> { states: Set.of(starts) }
-    ids = List.filled_by(numbering.states.size, id => u32(id))
-    graph = numbering.graph_of(self, action => dearest[action] < ceiling)
-    var search = Search.new(graph, sets_left)
-    found = search.find_plan(ids) catch OutOfSets(_) { break }
+    var (numbering, search) = @start_search(starts, sets_left, action => dearest[action] < ceiling)
+    found = search.find_plan(numbering.start_ids) catch OutOfSets(_) { break }
     sets_left -= search.sets_met
 
     plan = numbering.plan_of(found else break)

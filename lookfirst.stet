@@ -2,5 +2,6 @@
 
 pub module
 
-part world, cost, plan, check, price, trap, floor, points, solve, solve_cheapest, last_resorts
+part world, cost, plan, check, price, trap, floor, points
+part numbering, solve, solve_cheapest, last_resorts
 part visits, trim, proofs/trim

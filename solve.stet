@@ -3,9 +3,7 @@
 
 part of lookfirst
 
-import ./dead_ends { Explained }
-import ./graph { Arrow, Graph, StateId }
-import ./search { Choice, OutOfSets, Search }
+import ./search { OutOfSets, Search }
 
 pub type Answer<State, Action: Key + Copy + Owned, Observation: Key + Copy + Owned> =
   | plan(Plan<Action, Observation>)
@@ -62,22 +60,20 @@ pub fn World.solve(
   claim if fails and not starts.is_empty() { Search.find_plan failed _ }
 
   if starts.is_empty() { fail :no_starts }
-  var numbering = Numbering<State, Action, Observation> { states: Set.of(starts) }
-  ids = List.filled_by(numbering.states.size, id => u32(id))
-  graph = numbering.graph_of(self, _ => true)
-  var search = Search.new(graph, max_sets)
-  @checked_answer(starts, ids, numbering, edit search)
+  var (numbering, search) = @start_search(starts, max_sets, _ => true)
+  @checked_answer(starts, numbering, edit search)
 }
 
-// Runs the search from the starts, whose numbers are `ids`, and checks what it says.
+// Runs the search from the starts, and checks what it says.
 fn World.checked_answer(
   self,
   starts: [State],
-  ids: [StateId],
   numbering: Numbering<State, Action, Observation>,
   edit search: Search,
 ) -> Answer<State, Action, Observation> fails SolveError {
-  found = search.find_plan(ids) catch OutOfSets(_) { fail :too_many_sets(search.sets_met) }
+  found = search.find_plan(numbering.start_ids) catch OutOfSets(_) {
+    fail :too_many_sets(search.sets_met)
+  }
 
   if found is some(steps) {
     plan = numbering.plan_of(steps)
@@ -85,83 +81,8 @@ fn World.checked_answer(
     return :plan(plan)
   }
 
-  group = search.narrow(ids)
+  group = search.narrow(numbering.start_ids)
   trap = numbering.trap_of(search.dead_ends.explain(search.graph, group.states))
   if not @traps_starts(trap, starts) { panic("the search's dead ends have no way out") }
   if group.is_minimal { :unresolved(trap[0].states) } else { :unresolved_among(trap[0].states) }
-}
-
-// A value's number is its position in one of these sets.
-type Numbering<State: Key + Copy + Owned, Action: Key + Copy + Owned, Observation: Key + Copy + Owned> {
-  states: Set<State>,
-  actions: Set<Action> = Set(),
-  observations: Set<Observation> = Set(),
-}
-
-fn number<T: Key + Copy + Owned>(edit known: Set<T>, value: T) -> u32 {
-  if known.position(value) is some(position) { return u32(position) }
-  known.add(value)
-  u32(known.size - 1)
-}
-
-// Numbers all that can be reached from the states that are numbered already, by the actions that
-// are kept, and returns that part of the world.
-fn Numbering.graph_of(
-  edit self,
-  world: World<State, Action, Observation>,
-  is_kept: fn(Action) -> Bool,
-) -> Graph {
-  var is_goal = List<Bool>(), arrows = List<List<Arrow>>()
-  while arrows.size < @states.size {
-    state = @states.key_at(arrows.size)
-    is_goal.push(world.is_goal(state))
-    var row = List<Arrow>()
-    if world.moves.get(state) is some(moves) {
-      for action, outcomes in moves {
-        if not is_kept(action) { continue }
-        for outcome in outcomes {
-          row.push(Arrow {
-            action: number(edit @actions, action),
-            seen: number(edit @observations, outcome.seen),
-            to: number(edit @states, outcome.state),
-          })
-        }
-      }
-    }
-
-    arrows.push(row)
-  }
-
-  Graph.new(is_goal, arrows)
-}
-
-fn Numbering.plan_of(self, choices: [Choice?]) -> Plan<Action, Observation> {
-  var steps = List<Step<Action, Observation>>()
-  for step in choices {
-    if step is some(choice) {
-      branches = Map.of(choice.branches, ((seen, next)) => (copy @observations.key_at(seen), next))
-      steps.push(:act(@actions.key_at(choice.action), branches))
-    } else {
-      steps.push(:done)
-    }
-  }
-
-  Plan.of(steps) else panic("the search's branches lead forward")
-}
-
-fn Numbering.trap_of(self, dead_ends: [Explained]) -> List<DeadEnd<State, Action, Observation>> {
-  dead_ends.map(dead_end => DeadEnd {
-    states: @states_of(dead_end),
-    setbacks: @setbacks_of(dead_end),
-  })
-}
-
-fn Numbering.states_of(self, set: Explained) -> List<State> {
-  set.states.map(state => copy @states.key_at(state))
-}
-
-fn Numbering.setbacks_of(self, set: Explained) -> Map<Action, Setback<Observation>> {
-  Map.of(set.setbacks, ((action, seen, next)) => {
-    (copy @actions.key_at(action), Setback { seen: copy @observations.key_at(seen), next })
-  })
 }

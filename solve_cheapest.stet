@@ -2,7 +2,7 @@
 
 part of lookfirst
 
-import ./cheapest { CheapestSearch, Costs, PlanPoint }
+import ./cheapest { CheapestSearch }
 
 // A plan comes with its price. The last two cases are as in `Answer`.
 pub type CheapestAnswer<State, Action: Key + Copy + Owned, Observation: Key + Copy + Owned> =
@@ -49,11 +49,8 @@ pub fn World.solve_cheapest(
   claim if fails and not starts.is_empty() { fails :too_many_sets(met) and max_sets == met }
 
   if starts.is_empty() { fail :no_starts }
-  var numbering = Numbering<State, Action, Observation> { states: Set.of(starts) }
-  ids = List.filled_by(numbering.states.size, id => u32(id))
-  graph = numbering.graph_of(self, _ => true)
-  var search = Search.new(graph, max_sets)
-  ordinary = match @checked_answer(starts, ids, numbering, edit search) {
+  var (numbering, search) = @start_search(starts, max_sets, _ => true)
+  ordinary = match @checked_answer(starts, numbering, edit search) {
     :plan(plan) => plan
     :unresolved(states) => return :unresolved(states)
     :unresolved_among(states) => return :unresolved_among(states)
@@ -76,34 +73,4 @@ pub fn World.solve_cheapest(
   points = numbering.points_of(cheapest.points(steps))
   if not @shows_cheapest(floors, points, starts, plan) { panic("no plan is cheaper") }
   :cheapest(plan, price)
-}
-
-fn Numbering.costs_of(self, world: World<State, Action, Observation>) -> Costs {
-  var costs = Costs()
-  for action_id, action in @actions.keys() {
-    for seen, _ in world.costs[action].when_seen {
-      seen_id = @observations.position(seen) else continue
-      costs[(u32(action_id), u32(seen_id))] = world.cost(action, seen)
-    }
-  }
-
-  costs
-}
-
-fn Numbering.floors_of(
-  self,
-  floors: [(Explained, Int)],
-) -> List<Floor<State, Action, Observation>> {
-  floors.map(((set, price)) => Floor {
-    states: @states_of(set),
-    price,
-    setbacks: @setbacks_of(set),
-  })
-}
-
-fn Numbering.points_of(self, points: [PlanPoint]) -> List<Point<Observation>> {
-  points.map(point => Point {
-    step: point.step,
-    next: Map.of(point.next, ((seen, next)) => (copy @observations.key_at(seen), next)),
-  })
 }
