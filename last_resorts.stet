@@ -3,17 +3,6 @@
 
 part of lookfirst
 
-type Priced<Action: Key + Copy + Owned, Observation: Key + Copy + Owned> {
-  plan: Plan<Action, Observation>,
-  price: Int,
-}
-
-// Whether the plan works from every one of the starts, and that's its price.
-spec fn World.is_priced(self, starts: [State], priced: Priced<Action, Observation>) -> Bool {
-  @is_price(starts, priced.plan, priced.price)
-    and every start in starts { @works_from(priced.plan, 0, start) }
-}
-
 // Runs the ordinary search without the plan's dearest action, or any that costs as much, and so on
 // for as long as that gives a cheaper plan. The searches share an allowance of sets.
 fn World.without_last_resorts(
@@ -36,10 +25,9 @@ fn World.without_last_resorts(
     found = search.find_plan(numbering.start_ids) catch OutOfSets(_) { break }
     sets_left -= search.sets_met
 
-    plan = numbering.plan_of(found else break)
-    :price(lower) = @price(starts, plan) else panic("the search's plan works")
-    if lower >= best.price { break }
-    best = Priced { plan, price: lower }
+    rival = @priced(starts, numbering.plan_of(found else break))
+    if rival.price >= best.price { break }
+    best = rival
   }
 
   best

@@ -56,21 +56,76 @@ pub fn World.solve_cheapest(
     :unresolved_among(states) => return :unresolved_among(states)
   }
 
+  @improve_on(starts, ordinary, numbering, search)
+}
+
+// Carries on from the search that found the ordinary plan, until it has the cheapest or runs out of
+// sets.
+fn World.improve_on(
+  self,
+  starts: [State],
+  take ordinary: Plan<Action, Observation>,
+  numbering: Numbering<State, Action, Observation>,
+  take search: Search,
+) -> CheapestAnswer<State, Action, Observation> fails SolveError {
+  max_sets = search.max_sets
   var cheapest = CheapestSearch.new(search, numbering.costs_of(self))
   steps = cheapest.find_plan()
-  plan = numbering.plan_of(steps)
-  :price(price) = @price(starts, plan) else panic("the search's plan works")
+  found = @priced(starts, numbering.plan_of(steps))
   if cheapest.is_cut_short {
-    // Even the ordinary plan may be cheaper. That search drops needless actions, so its plan may go
-    // through sets that it never met.
-    rival =
-      @without_last_resorts(starts, ordinary, max_sets else panic("only a limit cuts it short"))
-    if rival.price < price { return :best_so_far(rival.plan, rival.price) }
-    return :best_so_far(plan, price)
+    return @best_so_far(starts, found, ordinary, max_sets else panic("only a limit cuts it short"))
   }
 
+  @check_cheapest(starts, found.plan, numbering, cheapest, steps)
+  :cheapest(found.plan, found.price)
+}
+
+// Chooses between the plan of a search that was cut short, and the best that the ordinary search
+// can do. Even the ordinary plan may be cheaper. That search drops needless actions, so its plan
+// may go through sets that it never met.
+fn World.best_so_far(
+  self,
+  starts: [State],
+  take found: Priced<Action, Observation>,
+  take ordinary: Plan<Action, Observation>,
+  allowance: Size,
+) -> CheapestAnswer<State, Action, Observation> fails SolveError {
+  rival = @without_last_resorts(starts, ordinary, allowance)
+  if rival.price < found.price { return :best_so_far(rival.plan, rival.price) }
+  :best_so_far(found.plan, found.price)
+}
+
+// Panics unless a finished search's evidence shows that its plan is cheapest at every point.
+fn World.check_cheapest(
+  self,
+  starts: [State],
+  plan: Plan<Action, Observation>,
+  numbering: Numbering<State, Action, Observation>,
+  cheapest: CheapestSearch,
+  steps: [Choice?],
+) {
   floors = numbering.floors_of(cheapest.floors())
   points = numbering.points_of(cheapest.points(steps))
   if not @shows_cheapest(floors, points, starts, plan) { panic("no plan is cheaper") }
-  :cheapest(plan, price)
+}
+
+type Priced<Action: Key + Copy + Owned, Observation: Key + Copy + Owned> {
+  plan: Plan<Action, Observation>,
+  price: Int,
+}
+
+// Whether the plan works from every one of the starts, and that's its price.
+spec fn World.is_priced(self, starts: [State], priced: Priced<Action, Observation>) -> Bool {
+  @is_price(starts, priced.plan, priced.price)
+    and every start in starts { @works_from(priced.plan, 0, start) }
+}
+
+// Checks a plan that a search has found, and prices it.
+fn World.priced(
+  self,
+  starts: [State],
+  take plan: Plan<Action, Observation>,
+) -> Priced<Action, Observation> fails SolveError {
+  :price(price) = @price(starts, plan) else panic("the search's plan works")
+  Priced { plan, price }
 }
