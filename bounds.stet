@@ -4,8 +4,8 @@
 // best of them, and a move is as bad as its worst edge. Bounds are worked out lowest first, as in
 // Dijkstra's algorithm, so a node never relies on itself, even by a cycle of free actions.
 
-import graph as graphs
-import ./graph { ActionId, ObservationId }
+import graph
+import ./state_graph { ActionId, ObservationId }
 
 pub type NodeId = Size
 type MoveId = Size
@@ -75,7 +75,7 @@ fn Bounds.price_and_depth_along(self, edge: Edge) -> (Int, Int) {
 
 // Whether the moves so far can lead from some node back to it at no cost.
 pub fn Bounds.has_free_circle(self) -> Bool {
-  free = graphs.Graph.of(@nodes, (links, node) => {
+  free = graph.Graph.of(@nodes, (links, node) => {
     for id in node.moves {
       for edge in @moves[id].move.edges {
         if edge.cost == 0 { links.add(edge.to) }
@@ -83,7 +83,7 @@ pub fn Bounds.has_free_circle(self) -> Bool {
     }
   })
 
-  _ = free.reverse_toposort() catch graphs.Cycle(_) { return true }
+  _ = free.reverse_toposort() catch graph.Cycle(_) { return true }
   false
 }
 

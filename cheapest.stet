@@ -12,8 +12,8 @@
 part evidence, scout
 
 import ./bounds { Bound, Bounds, Edge, Move, at_goal }
-import ./graph { ActionId, Branch, Graph, ObservationId, StateId }
 import ./search { Choice, OutOfSets, Search, SetId, root, steps_from }
+import ./state_graph { ActionId, Branch, ObservationId, StateGraph, StateId }
 
 pub type Costs = Map<(ActionId, ObservationId), Int>
 
@@ -37,7 +37,7 @@ pub fn CheapestSearch.new(take search: Search, take costs: Costs) -> CheapestSea
 }
 
 // Returns each state's least price for a script that can always see the state, if it has one.
-fn prices_in_plain_sight(graph: Graph, costs: Costs) -> List<Int?> {
+fn prices_in_plain_sight(graph: StateGraph, costs: Costs) -> List<Int?> {
   states = List.filled_by(graph.arrows.size, state => Size(state))
   var bounds = Bounds.new()
   for state in states {

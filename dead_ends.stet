@@ -1,7 +1,7 @@
 // Sets of states that are known to have no plan. A plan for a set works for any part of it, so a
 // set that contains one of these has no plan either.
 
-import ./graph { ActionId, Branch, Graph, ObservationId, StateId }
+import ./state_graph { ActionId, Branch, ObservationId, StateGraph, StateId }
 
 // A tree in which each path from the root spells a dead end, or the start of one, in order.
 pub type DeadEnds { nodes: List<Node> = [Node {}] }
@@ -60,7 +60,7 @@ pub data Explained { states: List<StateId>, setbacks: List<(ActionId, Observatio
 
 // Says why a recorded dead end is one. It comes first in the result, and the rest are those that
 // its setbacks refer to by position, directly or not.
-pub fn DeadEnds.explain(self, graph: Graph, dead_end: [StateId]) -> List<Explained> {
+pub fn DeadEnds.explain(self, graph: StateGraph, dead_end: [StateId]) -> List<Explained> {
   claim result.size > 0 and result[0].states == dead_end
 
   var found = Map<List<StateId>, ()>(), explained = List<Explained>()

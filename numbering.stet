@@ -5,8 +5,8 @@ part of lookfirst
 
 import ./cheapest { Costs, PlanPoint }
 import ./dead_ends { Explained }
-import ./graph { Arrow, Graph, StateId }
 import ./search { Choice, Search }
+import ./state_graph { Arrow, StateGraph, StateId }
 
 // A value's number is its position in one of these sets.
 type Numbering<State: Key + Copy + Owned, Action: Key + Copy + Owned, Observation: Key + Copy + Owned> {
@@ -44,7 +44,7 @@ fn Numbering.graph_of(
   edit self,
   world: World<State, Action, Observation>,
   is_kept: fn(Action) -> Bool,
-) -> Graph {
+) -> StateGraph {
   var is_goal = List<Bool>(), arrows = List<List<Arrow>>()
   while arrows.size < @states.size {
     state = @states.key_at(arrows.size)
@@ -66,7 +66,7 @@ fn Numbering.graph_of(
     arrows.push(row)
   }
 
-  Graph.new(is_goal, arrows)
+  StateGraph.new(is_goal, arrows)
 }
 
 fn Numbering.costs_of(self, world: World<State, Action, Observation>) -> Costs {

@@ -1,8 +1,8 @@
 import random
-import ./graph { Arrow }
+import ./state_graph { Arrow }
 
 // State 0 is the goal.
-fn random_graph(edit rng: random.Rng) -> Graph {
+fn random_graph(edit rng: random.Rng) -> StateGraph {
   count = 3 + rng.below(6)
   var arrows = List.filled(count, List<Arrow>())
   for edit row in arrows {
@@ -13,7 +13,7 @@ fn random_graph(edit rng: random.Rng) -> Graph {
     }
   }
 
-  Graph.new(List.filled_by(count, state => state == 0), arrows)
+  StateGraph.new(List.filled_by(count, state => state == 0), arrows)
 }
 
 test "scouts leave the price and the depth as they were, whenever they're sent" {

@@ -16,7 +16,7 @@
 part survey
 
 import ./dead_ends { DeadEnds }
-import ./graph { ActionId, Difficulty, Graph, ObservationId, StateId }
+import ./state_graph { ActionId, Difficulty, ObservationId, StateGraph, StateId }
 
 // A step's action, and the position of the step that follows each observation.
 pub data Choice { action: ActionId, branches: List<(ObservationId, Size)> }
@@ -54,7 +54,7 @@ type Attempt {
 }
 
 pub type Search {
-  pub readonly graph: Graph,
+  pub readonly graph: StateGraph,
   pub readonly dead_ends: DeadEnds,
   pub readonly max_sets: Size?,             // None is no limit.
   pub readonly sets_met: Size = 0,          // This counts over all of its calls.
@@ -78,7 +78,7 @@ pub type Search {
 
 pub data OutOfSets {}
 
-pub fn Search.new(take graph: Graph, max_sets: Size?) -> Search {
+pub fn Search.new(take graph: StateGraph, max_sets: Size?) -> Search {
   claim result.max_sets == max_sets and result.sets_met == 0
 
   var dead_ends = DeadEnds.new()

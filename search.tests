@@ -1,9 +1,9 @@
 import random
-import ./graph { Arrow }
+import ./state_graph { Arrow }
 
 const state_count = 20
 
-fn random_graph(edit rng: random.Rng) -> Graph {
+fn random_graph(edit rng: random.Rng) -> StateGraph {
   arrows = List.filled_by(state_count, _ => {
     var row = List<Arrow>()
     for action in 0..3 {
@@ -16,7 +16,7 @@ fn random_graph(edit rng: random.Rng) -> Graph {
     row
   })
 
-  Graph.new(List.filled_by(state_count, state => state == 0), arrows)
+  StateGraph.new(List.filled_by(state_count, state => state == 0), arrows)
 }
 
 // Works out from nothing which open sets the root is waiting on, directly or not.

@@ -1,10 +1,10 @@
-import ./graph { Arrow }
+import ./state_graph { Arrow }
 
 const length = 3000
 
 // Each state leads to the next, and the last to the first. Only the last is a goal.
-fn ring() -> Graph {
-  Graph.new(
+fn ring() -> StateGraph {
+  StateGraph.new(
     List.filled_by(length, state => state == length - 1),
     List.filled_by(
       length,

@@ -1,8 +1,8 @@
 fn arrow(action: ActionId, seen: ObservationId, to: StateId) -> Arrow { Arrow { action, seen, to } }
 
 // State 0 is the goal. 2 may go straight there or by 1, 3 may stay put forever, and 4 may go to 3.
-fn sample() -> Graph {
-  Graph.new(
+fn sample() -> StateGraph {
+  StateGraph.new(
     [true, false, false, false, false],
     [
       [],

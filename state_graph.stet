@@ -10,7 +10,7 @@ pub data Arrow { action: ActionId, seen: ObservationId, to: StateId }
 // The states that are possible after seeing something, in order and without repeats.
 pub data Branch { seen: ObservationId, states: List<StateId> }
 
-pub type Graph {
+pub type StateGraph {
   is_goal: List<Bool>,
   pub readonly arrows: List<List<Arrow>>,  // Each state's are sorted by action.
   action_counts: List<Int>,
@@ -20,13 +20,13 @@ pub type Graph {
   pub readonly distances: List<Int?>,
 }
 
-pub fn Graph.new(take is_goal: List<Bool>, take arrows: List<List<Arrow>>) -> Graph {
+pub fn StateGraph.new(take is_goal: List<Bool>, take arrows: List<List<Arrow>>) -> StateGraph {
   require is_goal.size == arrows.size
 
   for edit row in arrows { row.sort_by_int(arrow => arrow.action) }
   action_counts = arrows.map(row => row.chunks_by(arrow => arrow.action).size)
   distances = distances_to_goal(is_goal, arrows)
-  Graph { is_goal, arrows, action_counts, distances }
+  StateGraph { is_goal, arrows, action_counts, distances }
 }
 
 // An action in a state, and the number of its outcomes that have no distance yet.
@@ -63,15 +63,17 @@ fn distances_to_goal(is_goal: [Bool], arrows: [List<Arrow>]) -> List<Int?> {
   distances
 }
 
-pub fn Graph.are_goals(self, states: [StateId]) -> Bool { states.all(state => @is_goal[state]) }
+pub fn StateGraph.are_goals(self, states: [StateId]) -> Bool {
+  states.all(state => @is_goal[state])
+}
 
 // No plan for these states has a smaller depth than this.
-pub fn Graph.least_depth(self, states: [StateId]) -> Int {
+pub fn StateGraph.least_depth(self, states: [StateId]) -> Int {
   states.filter_map(state => @distances[state]).max() else 0
 }
 
 // Returns, in order, the actions of the state that has fewest. No other is allowed in all of them.
-pub fn Graph.actions_to_try(self, states: [StateId]) -> List<ActionId> {
+pub fn StateGraph.actions_to_try(self, states: [StateId]) -> List<ActionId> {
   state = states.min_by(state => @action_counts[state]) else panic("a set has a state")
   var actions = @arrows[state].map(arrow => arrow.action)
   actions.dedup()
@@ -80,7 +82,7 @@ pub fn Graph.actions_to_try(self, states: [StateId]) -> List<ActionId> {
 
 // Takes an action in a set of states, and groups the states that may follow by what is seen, in
 // order of that. Returns none unless the action is allowed in every state.
-pub fn Graph.split(self, states: [StateId], action: ActionId) -> List<Branch>? {
+pub fn StateGraph.split(self, states: [StateId], action: ActionId) -> List<Branch>? {
   var outcomes = List<(ObservationId, StateId)>()
   for state in states {
     row = @arrows[state]
@@ -107,7 +109,7 @@ pub fn Graph.split(self, states: [StateId], action: ActionId) -> List<Branch>? {
 pub type Difficulty = (Int, Int)
 
 // Returns none if one of the states is sure to have no plan.
-pub fn Graph.difficulty(self, states: [StateId]) -> Difficulty? {
+pub fn StateGraph.difficulty(self, states: [StateId]) -> Difficulty? {
   var total = 0
   for state in states { total += try @distances[state] }
   (states.count(state => not @is_goal[state]), total)
