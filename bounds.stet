@@ -32,17 +32,13 @@ type Node {
 
 type ListedMove { from: NodeId, move: Move, stale_edges: Size = 0 }
 
-pub type Bounds {
-  nodes: List<Node> = [],
-  moves: List<ListedMove> = [],
-  pub readonly work: Int = 0,  // About how many moves have been gone over in revising.
-}
+pub type Bounds { nodes: List<Node> = [], moves: List<ListedMove> = [] }
 
 pub fn Bounds.new() -> Bounds { Bounds {} }
 
 pub fn Bounds.node_count(self) -> Size { @nodes.size }
 
-pub fn Bounds.size(self) -> Int { @nodes.size + @moves.size }
+pub fn Bounds.move_count(self) -> Size { @moves.size }
 
 // Adds the next node. This first bound's depth has to hold for plans of any price.
 pub fn Bounds.add(edit self, bound: Bound?) {
@@ -104,10 +100,12 @@ pub fn Bounds.expand(edit self, node: NodeId, take moves: List<Move>) {
   }
 }
 
-// Works out the bounds of newly expanded nodes, and of all whose best moves lead to them.
-pub fn Bounds.revise(edit self, expanded: [NodeId]) {
+// Works out the bounds of newly expanded nodes, and of all whose best moves lead to them. Returns
+// about how many moves it went over.
+pub fn Bounds.revise(edit self, expanded: [NodeId]) -> Int {
+  (stale, work) = @mark_stale(expanded)
   var queue = Heap<(Bound, NodeId)>()
-  for node in @mark_stale(expanded) {
+  for node in stale {
     for at in 0..@nodes[node].moves.size { @offer(@nodes[node].moves[at], edit queue) }
   }
 
@@ -119,15 +117,17 @@ pub fn Bounds.revise(edit self, expanded: [NodeId]) {
       @offer(id, edit queue)
     }
   }
+
+  work
 }
 
-// Forgets the bounds that rely on these nodes, and returns the nodes that had them. One that never
-// gets another has no plan, and stays stale.
-fn Bounds.mark_stale(edit self, expanded: [NodeId]) -> List<NodeId> {
-  var stack = copy expanded, stale = List<NodeId>()
+// Forgets the bounds that rely on these nodes, and returns the nodes that had them and about how
+// many moves it went over. A node that never gets another bound has no plan, and stays stale.
+fn Bounds.mark_stale(edit self, expanded: [NodeId]) -> (List<NodeId>, Int) {
+  var stack = copy expanded, stale = List<NodeId>(), work = 0
   while stack.pop() is some(node) {
     if @nodes[node].is_stale { continue }
-    @work += @nodes[node].moves.size + @nodes[node].moves_to_here.size
+    work += @nodes[node].moves.size + @nodes[node].moves_to_here.size
     @nodes[node].best = @move_that_keeps_bound(node)
     if @nodes[node].best is not none { continue }
     @nodes[node].is_stale = true
@@ -140,7 +140,7 @@ fn Bounds.mark_stale(edit self, expanded: [NodeId]) -> List<NodeId> {
     }
   }
 
-  stale
+  (stale, work)
 }
 
 // Ties are common, and a node that has another move as good spares all that rely on it.

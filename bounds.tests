@@ -16,12 +16,12 @@ fn move_of(action: ActionId, edges: [(Int, NodeId)]) -> Move {
 test "a node turns to another move once its best is found to be dearer" {
   var bounds = estimates([1, 1])
   bounds.expand(1, [move_of(0, [(9, goal)]), move_of(1, [(3, goal), (1, 2)])])
-  bounds.revise([1])
+  _ = bounds.revise([1])
   expect bounds.bound(1) == Bound { price: 3, depth: 2, is_estimate: true }
   expect bounds.best_move(1)?.action == 1
 
   bounds.expand(2, [move_of(0, [(20, goal)])])
-  bounds.revise([2])
+  _ = bounds.revise([2])
   expect bounds.bound(1) == Bound { price: 9, depth: 1, is_estimate: false }
   expect bounds.best_move(1)?.action == 0
 }
@@ -30,9 +30,9 @@ test "a cycle of free moves isn't a plan" {
   var bounds = estimates([0, 0])
   has_exit = each(true, false)
   bounds.expand(1, [move_of(0, [(0, 2)]), move_of(1, [(0, goal), (0, 1)])])
-  bounds.revise([1])
+  _ = bounds.revise([1])
   bounds.expand(2, [move_of(0, [(0, 1)]), move_of(1, [(4, if has_exit { goal } else { 1 })])])
-  bounds.revise([2])
+  _ = bounds.revise([2])
   if has_exit {
     expect bounds.bound(1) == Bound { price: 4, depth: 2, is_estimate: false }
   } else {
@@ -49,11 +49,11 @@ test "a long guess in a mild branch doesn't rule out the shortest plan" {
   bounds.expand(3, [move_of(0, [(0, goal)])])
   bounds.expand(4, [move_of(0, [(0, 5)]), move_of(1, [(5, goal)])])
   bounds.expand(5, [move_of(0, [(0, 6)])])
-  bounds.revise([1, 2, 3, 4, 5])
+  _ = bounds.revise([1, 2, 3, 4, 5])
   expect bounds.is_estimate(1)
 
   bounds.expand(6, [])
-  bounds.revise([6])
+  _ = bounds.revise([6])
   expect bounds.bound(1) == Bound { price: 9, depth: 2, is_estimate: false }
 }
 

@@ -22,8 +22,7 @@ pub type CheapestSearch {
   costs: Costs,
   state_prices: List<Int?>,
   bounds: Bounds = Bounds.new(),  // It has a node for each set.
-  sets_walked: Int = 0,  // How many sets the rounds have gone over to find their loose ends.
-  work_checked: Int = 0,  // How much work had been done when a scout was last considered.
+  schedule: ScoutSchedule = ScoutSchedule {},
 
   // Whether an action was left out because it needed more sets.
   pub readonly is_cut_short: Bool = false,
@@ -56,7 +55,7 @@ fn prices_in_plain_sight(graph: StateGraph, costs: Costs) -> List<Int?> {
     }))
   }
 
-  bounds.revise(unsolved)
+  _ = bounds.revise(unsolved)
   states.map(state => bounds.bound(state)?.price)
 }
 
@@ -64,12 +63,16 @@ fn prices_in_plain_sight(graph: StateGraph, costs: Costs) -> List<Int?> {
 // are enough for one.
 pub fn CheapestSearch.find_plan(edit self) -> List<Choice?> {
   @estimate_new_sets()
-  while @bounds.is_estimate(root) {
-    expanded = if @should_scout() { @scout() } else { @extend_best_plan() }
-    @bounds.revise(expanded)
-  }
-
+  while @bounds.is_estimate(root) { @run_round() }
   @best_steps()
+}
+
+// Expands some sets, and revises the bounds above them.
+fn CheapestSearch.run_round(edit self) {
+  is_due = @schedule.is_due(@bounds)
+  if is_due { @schedule.restart() }
+  expanded = if is_due and @bounds.has_free_circle() { @scout() } else { @extend_best_plan() }
+  @schedule.add_work(@bounds.revise(expanded))
 }
 
 fn CheapestSearch.estimate_new_sets(edit self) {
@@ -94,7 +97,7 @@ const sets_per_look_ahead = 8
 // Expands the loose ends of the plan that looks cheapest, and returns the sets that it expanded.
 fn CheapestSearch.extend_best_plan(edit self) -> List<SetId> {
   unfinished = @best_plan_sets(set => @bounds.is_estimate(set))
-  @sets_walked += unfinished.size
+  @schedule.add_work(unfinished.size)
   var ends = Set.of(unfinished.filter(set => @is_loose_end(set))), expanded = List<SetId>()
   allowance = ends.size + unfinished.size / sets_per_look_ahead
   while expanded.size < min(ends.size, allowance) {

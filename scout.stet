@@ -11,22 +11,29 @@
 
 part of cheapest
 
+// When to look for a free circle, and send a scout if there is one. Work is the sets that the
+// rounds go over to find loose ends, and the moves that they go over to revise bounds. Counting it
+// another way would change when scouts are sent, and so how some ties go.
+type ScoutSchedule { total_work: Int = 0, work_since_due: Int = 0 }
+
 // A scout may settle a tie differently, so a search that takes less work than this does without.
 const work_before_scouting = 1_000_000
 
-// A scout may go over every set and move, so the rounds before it do this much work for each.
-const work_per_part = 8
+// Looking for a circle and scouting may each go over every set and move. So that they take only a
+// small share of the time, the rounds in between do this much work for each.
+const work_per_set_or_move = 8
 
-// Whether the rounds since this last said so have been slow, and free circles may be why.
-fn CheapestSearch.should_scout(edit self) -> Bool {
-  work = @sets_walked + @bounds.work
-  if work < work_before_scouting or work - @work_checked < work_per_part * @bounds.size() {
-    return false
-  }
-
-  @work_checked = work
-  @bounds.has_free_circle()
+fn ScoutSchedule.add_work(edit self, work: Int) {
+  @total_work += work
+  @work_since_due += work
 }
+
+fn ScoutSchedule.is_due(self, bounds: Bounds) -> Bool {
+  @total_work >= work_before_scouting
+    and @work_since_due >= work_per_set_or_move * (bounds.node_count() + bounds.move_count())
+}
+
+fn ScoutSchedule.restart(edit self) { @work_since_due = 0 }
 
 // A move that a scout may try in a set. Its total counts the way there, which is `depth` actions
 // long. The edges are those left to follow, with the dearest last.

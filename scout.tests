@@ -33,7 +33,7 @@ test "scouts leave the price and the depth as they were, whenever they're sent" 
     while hurried.bounds.is_estimate(root) {
       is_scouting = rng.below(2) == 0
       expanded = if is_scouting { hurried.scout() } else { hurried.extend_best_plan() }
-      hurried.bounds.revise(expanded)
+      _ = hurried.bounds.revise(expanded)
       if is_scouting { scouted += expanded.size }
     }
 
@@ -41,4 +41,17 @@ test "scouts leave the price and the depth as they were, whenever they're sent" 
   }
 
   expect scouted >= 3000
+}
+
+test "a scout is due after a million units of work, and then after 8 for each set and move" {
+  var bounds = Bounds.new(), schedule = ScoutSchedule {}
+  for _ in 0..2 { bounds.add(at_goal) }
+  bounds.expand(1, [Move { action: 0, edges: [Edge { seen: 0, cost: 0, to: 0 }] }])
+  for needed in [1_000_000, 24, 24] {
+    schedule.add_work(needed - 1)
+    expect not schedule.is_due(bounds)
+    schedule.add_work(1)
+    expect schedule.is_due(bounds)
+    schedule.restart()
+  }
 }
