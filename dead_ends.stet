@@ -1,7 +1,7 @@
 // Sets of states that are known to have no plan. A plan for a set works for any part of it, so a
 // set that contains one of these has no plan either.
 
-import ./state_graph { ActionId, Branch, ObservationId, StateGraph, StateId }
+import ./state_graph { ActionId, Branch, ObservationId, SetWithSetbacks, StateGraph, StateId }
 
 // A tree in which each path from the root spells a dead end, or the start of one, in order.
 pub type DeadEnds { nodes: List<Node> = [Node {}] }
@@ -55,15 +55,12 @@ pub fn DeadEnds.within(self, states: [StateId]) -> [StateId]? {
   none
 }
 
-// A dead end and, for each action that it allows, an observation that leads to another.
-pub data Explained { states: List<StateId>, setbacks: List<(ActionId, ObservationId, Size)> }
-
 // Says why a recorded dead end is one. It comes first in the result, and the rest are those that
 // its setbacks refer to by position, directly or not.
-pub fn DeadEnds.explain(self, graph: StateGraph, dead_end: [StateId]) -> List<Explained> {
+pub fn DeadEnds.explain(self, graph: StateGraph, dead_end: [StateId]) -> List<SetWithSetbacks> {
   claim result.size > 0 and result[0].states == dead_end
 
-  var found = Map<List<StateId>, ()>(), explained = List<Explained>()
+  var found = Map<List<StateId>, ()>(), explained = List<SetWithSetbacks>()
   found[dead_end] = ()
   while explained.size < found.size {
     invariant found.size > 0 and found.key_at(0) == dead_end
@@ -77,7 +74,7 @@ pub fn DeadEnds.explain(self, graph: StateGraph, dead_end: [StateId]) -> List<Ex
       setbacks.push((action, seen, found.position_or_insert(next, ())))
     }
 
-    explained.push(Explained { states, setbacks })
+    explained.push(SetWithSetbacks { states, setbacks })
   }
 
   explained

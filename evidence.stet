@@ -2,7 +2,7 @@
 
 part of cheapest
 
-import ./dead_ends { Explained }
+import ./state_graph { SetWithSetbacks }
 
 // Any price is a floor for states that have no plan.
 const unaffordable = Int.max_value()
@@ -10,9 +10,9 @@ const unaffordable = Int.max_value()
 // Returns sets, each with a price that no plan for it is below, and for each action that it allows
 // a setback that keeps the price that high. The plan's own sets come first, beginning with the
 // root.
-pub fn CheapestSearch.floors(self) -> List<(Explained, Int)> {
+pub fn CheapestSearch.floors(self) -> List<(SetWithSetbacks, Int)> {
   var found = Map.of(@best_plan_sets(_ => true), set => (copy @search.states(set), ()))
-  var floors = List<(Explained, Int)>()
+  var floors = List<(SetWithSetbacks, Int)>()
   while floors.size < found.size {
     states = copy found.key_at(floors.size)
     price = @floor_price(states)
@@ -25,7 +25,7 @@ pub fn CheapestSearch.floors(self) -> List<(Explained, Int)> {
       }
     }
 
-    floors.push((Explained { states, setbacks }, price))
+    floors.push((SetWithSetbacks { states, setbacks }, price))
   }
 
   floors

@@ -57,8 +57,7 @@ fn World.is_floor(
 ) -> Bool {
   claim if result { @holds_up(floors, floor) }
 
-  // Any state's actions include all that the set allows, so go through the fewest.
-  narrowest = floor.states.min_by(state => @moves.get(state)?.size else 0) else return false
+  narrowest = @state_with_fewest_actions(floor.states) else return false
   if floor.price <= 0 { return true }
   if floor.states.all(state => @is_goal(state)) { return false }
   moves = @moves.get(narrowest) else return true

@@ -2,6 +2,6 @@
 
 pub module
 
-part world, cost, plan, check, price, trap, floor, points
+part world, cost, plan, check, price, setback, trap, floor, points
 part numbering, solve, solve_cheapest, last_resorts
 part visits, trim, proofs/trim

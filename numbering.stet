@@ -4,9 +4,8 @@
 part of lookfirst
 
 import ./cheapest { Costs, PlanPoint }
-import ./dead_ends { Explained }
 import ./search { Choice, Search }
-import ./state_graph { Arrow, StateGraph, StateId }
+import ./state_graph { Arrow, SetWithSetbacks, StateGraph, StateId }
 
 // A value's number is its position in one of these sets.
 type Numbering<State: Key + Copy + Owned, Action: Key + Copy + Owned, Observation: Key + Copy + Owned> {
@@ -95,7 +94,10 @@ fn Numbering.plan_of(self, choices: [Choice?]) -> Plan<Action, Observation> {
   Plan.of(steps) else panic("the search's branches lead forward")
 }
 
-fn Numbering.trap_of(self, dead_ends: [Explained]) -> List<DeadEnd<State, Action, Observation>> {
+fn Numbering.trap_of(
+  self,
+  dead_ends: [SetWithSetbacks],
+) -> List<DeadEnd<State, Action, Observation>> {
   dead_ends.map(dead_end => DeadEnd {
     states: @states_of(dead_end),
     setbacks: @setbacks_of(dead_end),
@@ -104,7 +106,7 @@ fn Numbering.trap_of(self, dead_ends: [Explained]) -> List<DeadEnd<State, Action
 
 fn Numbering.floors_of(
   self,
-  floors: [(Explained, Int)],
+  floors: [(SetWithSetbacks, Int)],
 ) -> List<Floor<State, Action, Observation>> {
   floors.map(((set, price)) => Floor {
     states: @states_of(set),
@@ -120,11 +122,11 @@ fn Numbering.points_of(self, points: [PlanPoint]) -> List<Point<Observation>> {
   })
 }
 
-fn Numbering.states_of(self, set: Explained) -> List<State> {
+fn Numbering.states_of(self, set: SetWithSetbacks) -> List<State> {
   set.states.map(state => copy @states.key_at(state))
 }
 
-fn Numbering.setbacks_of(self, set: Explained) -> Map<Action, Setback<Observation>> {
+fn Numbering.setbacks_of(self, set: SetWithSetbacks) -> Map<Action, Setback<Observation>> {
   Map.of(set.setbacks, ((action, seen, next)) => {
     (copy @actions.key_at(action), Setback { seen: copy @observations.key_at(seen), next })
   })

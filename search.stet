@@ -196,7 +196,7 @@ fn Search.depth(self, set: SetId) -> Size { @nodes.value_at(set).depth }
 // Settles a new set if that takes no action, and otherwise lists the actions that are worth trying.
 fn Search.explore(edit self, set: SetId) {
   states = @nodes.key_at(set)
-  if @graph.are_goals(states) { return @solve(set, @add_step(none)) }
+  if @graph.are_goals(states) { return @mark_solved(set, @add_step(none)) }
   if @dead_ends.within(states) is not none { return @abandon(set) }
   for action in @graph.actions_to_try(states) {
     @work_until_sweep -= 1
@@ -259,9 +259,12 @@ fn Search.advance(edit self, take attempt: Attempt) {
   (_, first_step) = branches[0]
   if branches.all(((_, step)) => step == first_step) and @keeps_every_state(attempt) {
     // What follows works for this set as it is, so the action would be for nothing.
-    @solve(attempt.set, first_step)
+    @mark_solved(attempt.set, first_step)
   } else {
-    @solve(attempt.set, @add_step(Choice { action: attempt.action, branches: branches.sorted() }))
+    @mark_solved(attempt.set, @add_step(Choice {
+      action: attempt.action,
+      branches: branches.sorted(),
+    }))
   }
 }
 
@@ -281,7 +284,7 @@ fn Search.keeps_every_state(self, attempt: Attempt) -> Bool {
 
 fn Search.add_step(edit self, choice: Choice?) -> Size { @steps.position_or_insert(choice, ()) }
 
-fn Search.solve(edit self, set: SetId, step: Size) {
+fn Search.mark_solved(edit self, set: SetId, step: Size) {
   edit node = @nodes.value_at(set)
   node.status = :solved(step)
   for attempt in replace(edit node.waiting, []) { @resumed.push_back(attempt) }

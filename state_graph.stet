@@ -10,6 +10,11 @@ pub data Arrow { action: ActionId, seen: ObservationId, to: StateId }
 // The states that are possible after seeing something, in order and without repeats.
 pub data Branch { seen: ObservationId, states: List<StateId> }
 
+// A set of states, and how bad luck answers each action that it allows: what is seen, and the
+// position of another such set whose states are then all possible. A list of these is a search's
+// evidence, either that there's no plan or that there's no cheaper one.
+pub data SetWithSetbacks { states: List<StateId>, setbacks: List<(ActionId, ObservationId, Size)> }
+
 pub type StateGraph {
   is_goal: List<Bool>,
   pub readonly arrows: List<List<Arrow>>,  // Each state's are sorted by action.

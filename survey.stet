@@ -57,7 +57,7 @@ fn Search.survey_action(edit self, set: SetId, action: ActionId) {
     next = @intern(branch.states, depth: @depth(set) + 1)
     @survey.reached.add(next)
     @survey.near.add(next)
-    if @graph.are_goals(branch.states) { @solve(next, @add_step(none)) }
+    if @graph.are_goals(branch.states) { @mark_solved(next, @add_step(none)) }
     sets.push((branch.seen, next))
   }
 

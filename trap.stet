@@ -10,9 +10,6 @@ type DeadEnd<State, Action: Key, Observation> {
   setbacks: Map<Action, Setback<Observation>>,
 }
 
-// If this is seen, every state of the trap's dead end at `next` is possible.
-type Setback<Observation> { seen: Observation, next: Size }
-
 // Whether no plan at all works from every one of these states.
 pub spec fn World.has_no_plan(self, states: [State]) -> Bool {
   every plan: Plan<Action, Observation> {
@@ -60,9 +57,7 @@ fn World.is_dead_end(
 
   if dead_end.states.all(state => @is_goal(state)) { return false }
 
-  // Any state's actions include all that the set allows, so go through the fewest.
-  narrowest = dead_end.states.min_by(state => @moves.get(state)?.size else 0)
-    else panic("some state isn't a goal")
+  narrowest = @state_with_fewest_actions(dead_end.states) else panic("some state isn't a goal")
   moves = @moves.get(narrowest) else return true
   moves.all((action, _) => {
     if dead_end.states.any(state => @outcomes(state, action).is_empty()) { return true }
@@ -70,42 +65,6 @@ fn World.is_dead_end(
     next = trap.get(setback.next) else return false
     @may_reach_all(dead_end.states, action, setback.seen, next.states)
   })
-}
-
-// Whether each of the targets is possible after taking an action in these states and seeing `seen`.
-fn World.may_reach_all(
-  self,
-  states: [State],
-  action: Action,
-  seen: Observation,
-  targets: [State],
-) -> Bool {
-  claim if result {
-    every target in targets { @may_reach(states, action, seen, target) }
-  }
-
-  var reached = Set<State>()
-  for state in states {
-    invariant every target in reached { @may_reach(states, action, seen, target) }
-
-    for outcome in @outcomes(state, action) {
-      if outcome.seen == seen { reached.add(outcome.state) }
-    }
-  }
-
-  targets.all(target => reached.has(target))
-}
-
-spec fn World.may_reach(
-  self,
-  states: [State],
-  action: Action,
-  seen: Observation,
-  target: State,
-) -> Bool {
-  any state in states {
-    any outcome in @outcomes(state, action) { outcome.seen == seen and outcome.state == target }
-  }
 }
 
 spec fn World.is_stuck(

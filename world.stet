@@ -73,3 +73,16 @@ pub fn World.outcomes(self, state: State, action: Action) -> [Outcome<State, Obs
 pub spec fn World.may_show(self, state: State, action: Action, seen: Observation) -> Bool {
   any outcome in @outcomes(state, action) { outcome.seen == seen }
 }
+
+// Whether the target is possible after taking an action in these states and seeing `seen`.
+spec fn World.may_reach(
+  self,
+  states: [State],
+  action: Action,
+  seen: Observation,
+  target: State,
+) -> Bool {
+  any state in states {
+    any outcome in @outcomes(state, action) { outcome.seen == seen and outcome.state == target }
+  }
+}
