@@ -100,14 +100,6 @@ pub fn World.trim(
   :plan(trimmed)
 }
 
-// Returns where to go instead, if this visit's step is to be skipped. Only a look is, which is a
-// step that changes no state. Any other may be a repair or a precaution.
-fn Visit.shortcut(self) -> Size? {
-  if @changes_state { none } else { @sure_next }
-}
-
-fn Visit.stays(self) -> Bool { @is_reached and @shortcut() is none }
-
 // The positions of the steps that stay. A branch that led to the step `at` will lead to
 // `places[at]`.
 type Layout { kept: List<Size>, places: List<Size> }
@@ -122,7 +114,7 @@ spec fn is_layout<Observation: Key + Copy + Owned>(
       at < visits.size and visits[at].stays() and layout.places[at] == place
     })
     and every at, visit in visits {
-      if visit.shortcut() is some(next) {
+      if visit.shortcut is some(next) {
         at < next < visits.size and layout.places[at] == layout.places[next]
       } else {
         not visit.is_reached or layout.kept.get(layout.places[at]) == at
@@ -133,7 +125,7 @@ spec fn is_layout<Observation: Key + Copy + Owned>(
 // Numbers the steps that stay from 0, in the order that they had.
 fn lay_out<Observation: Key + Copy + Owned>(visits: [Visit<Observation>]) -> Layout {
   spec is_forward = every at, visit in visits {
-    if visit.sure_next is some(next) { at < next < visits.size }
+    if visit.shortcut is some(next) { at < next < visits.size }
   }
 
   claim if is_forward { is_layout(result, visits) }
@@ -169,10 +161,10 @@ fn lay_out<Observation: Key + Copy + Owned>(visits: [Visit<Observation>]) -> Lay
     }
 
     invariant every later in at..visits.size {
-      if is_forward and visits[later].shortcut() is some(next) { places[later] == places[next] }
+      if is_forward and visits[later].shortcut is some(next) { places[later] == places[next] }
     }
 
-    if visit.shortcut() is some(next) { places[at] = places[next] }
+    if visit.shortcut is some(next) { places[at] = places[next] }
   }
 
   Layout { kept, places }

@@ -1,4 +1,4 @@
-// Which parts of a plan the runs from some starts use.
+// Which parts of a plan the runs from some starts use, and which steps they could skip.
 
 part of lookfirst
 
@@ -30,8 +30,17 @@ type Visit<Observation: Key + Copy + Owned> {
   is_reached: Bool,
   seen: Set<Observation> = Set(),
   changes_state: Bool = false,
-  sure_next: Size? = none,  // Where it leads, if it has several branches and only one is taken.
+  shortcut: Size? = none,  // Where to go instead, if the step is to be skipped.
 }
+
+// A step is skipped if it has several branches, only one is taken, and it changes no state. One
+// that changes a state may be a repair or a precaution.
+fn Visit.find_shortcut(self, branches: Map<Observation, Size>) -> Size? {
+  is_skipped = branches.size > 1 and @seen.size == 1 and not @changes_state
+  if is_skipped { branches[@seen.key_at(0)] } else { none }
+}
+
+fn Visit.stays(self) -> Bool { @is_reached and @shortcut is none }
 
 // Whether a visit describes what the runs from the starts do at the step `at`.
 spec fn World.is_visit(
@@ -65,15 +74,16 @@ spec fn World.leaves_alone(self, step: Step<Action, Observation>, state: State) 
   every outcome in @outcomes(state, action) { outcome.state == state }
 }
 
-// Whether `sure_next`, if there is one, is right for this step.
+// Whether `shortcut`, if there is one, is right for this step.
 spec fn Visit.fits<Observation: Key + Copy + Owned, Action: Key + Copy + Owned>(
   self,
   step: Step<Action, Observation>,
 ) -> Bool {
-  next = @sure_next else return true
+  next = @shortcut else return true
   step is :act(_, branches)
     and branches.size > 1
     and @seen.size == 1
+    and not @changes_state
     and branches.get(@seen.key_at(0)) == next
 }
 
@@ -190,7 +200,7 @@ fn World.visit(
     }
   }
 
-  if branches.size > 1 and visit.seen.size == 1 { visit.sure_next = branches[visit.seen.key_at(0)] }
+  visit.shortcut = visit.find_shortcut(branches)
   visit
 }
 

@@ -46,7 +46,7 @@ proof fn Cut.follows(self, at: Int, state: State, next: Int, to: State) {
       and left.get(outcome.seen) == @layout.places[next]
   } else {
     prove @visits[at].seen.key_at(0) == outcome.seen
-    prove @visits[at].shortcut() == next
+    prove @visits[at].shortcut == next
   }
 }
 
@@ -202,11 +202,11 @@ proof fn World.all_stay_if_all_used(
   require @are_visits(starts, plan, visits)
 
   claim if @uses_all(starts, plan) {
-    every visit in visits { visit.is_reached and visit.sure_next is none }
+    every visit in visits { visit.is_reached and visit.shortcut is none }
   }
 
   if @uses_all(starts, plan) {
-    prove every at, visit in visits { visit.is_reached and visit.sure_next is none } by {
+    prove every at, visit in visits { visit.is_reached and visit.shortcut is none } by {
       if plan.steps[at] is :act(_, branches) and branches.size > 1 {
         prove visit.seen.has(branches.key_at(0)) and visit.seen.has(branches.key_at(1))
       }
