@@ -16,6 +16,11 @@ pub spec fn World.works_from(self, plan: Plan<Action, Observation>, at: Int, sta
   }
 }
 
+// Whether a plan works from every one of the starts.
+spec fn World.works(self, starts: [State], plan: Plan<Action, Observation>) -> Bool {
+  every start in starts { @works_from(plan, 0, start) }
+}
+
 // How a plan can go wrong: it may come to this step with the world in this state.
 pub data Flaw<State, Observation> { step: Size, state: State, reason: Reason<Observation> }
 
@@ -76,6 +81,17 @@ pub spec fn World.goes_wrong(
   }
 }
 
+// Whether this flaw can really happen to a script that follows a plan from one of the starts.
+spec fn World.has_flaw(
+  self,
+  starts: [State],
+  plan: Plan<Action, Observation>,
+  flaw: Flaw<State, Observation>,
+) -> Bool {
+  @may_come_to(starts, plan, flaw.step, flaw.state)
+    and @goes_wrong(plan, flaw.step, flaw.state, flaw.reason)
+}
+
 // Returns a way that the plan can go wrong, or none if it works from every one of the starts. Use
 // it on a plan that was written by hand, or made before the world changed. It fails with
 // `:no_starts` if there are none.
@@ -85,9 +101,7 @@ pub fn World.find_flaw(
   plan: Plan<Action, Observation>,
 ) -> Flaw<State, Observation>? fails SolveError {
   claim if starts.is_empty() { fails :no_starts } else { succeeds }
-  claim if succeeds {
-    (result is none) == every start in starts { @works_from(plan, 0, start) }
-  }
+  claim if succeeds { (result is none) == @works(starts, plan) }
 
   // No plan passes just because there was nothing to check.
   claim if succeeds and result is none {
@@ -95,10 +109,7 @@ pub fn World.find_flaw(
   }
 
   // The flaw that it names can really happen.
-  claim if succeeds and result is some(flaw) {
-    @may_come_to(starts, plan, flaw.step, flaw.state)
-      and @goes_wrong(plan, flaw.step, flaw.state, flaw.reason)
-  }
+  claim if succeeds and result is some(flaw) { @has_flaw(starts, plan, flaw) }
 
   claim terminates
   claim never panics
@@ -109,7 +120,7 @@ pub fn World.find_flaw(
   // is complete by the time that the loop comes to it.
   var possible = List.filled(plan.steps.size, Set<State>())
   possible[0] = Set.of(starts)
-  spec plan_works = every start in starts { @works_from(plan, 0, start) }
+  spec plan_works = @works(starts, plan)
   for at in 0..plan.steps.size {
     invariant possible.size == plan.steps.size
     invariant plan_works == @all_work_from(plan, possible, at)

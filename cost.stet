@@ -2,6 +2,7 @@
 
 part of lookfirst
 
+// Users are promised this number. The claims below spell it out, so that they catch a change to it.
 pub const max_cost = 1_000_000_000
 const default_cost = 1
 

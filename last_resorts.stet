@@ -12,7 +12,7 @@ fn World.without_last_resorts(
   allowance: Size,
 ) -> Priced<Action, Observation> fails SolveError {
   require not starts.is_empty()
-  proved require every start in starts { @works_from(ordinary, 0, start) }
+  proved require @works(starts, ordinary)
 
   claim succeeds and @is_priced(starts, result)
   claim before Search.new(_, limit) { limit is some(left) and left <= allowance }

@@ -75,9 +75,7 @@ pub fn World.price(
   plan: Plan<Action, Observation>,
 ) -> Pricing<State, Observation> fails SolveError {
   claim if starts.is_empty() { fails :no_starts } else { succeeds }
-  claim if succeeds {
-    (result is :price(_)) == every start in starts { @works_from(plan, 0, start) }
-  }
+  claim if succeeds { (result is :price(_)) == @works(starts, plan) }
 
   claim if succeeds and result is :price(price) { @is_price(starts, plan, price) }
 
@@ -87,10 +85,7 @@ pub fn World.price(
       and any start in starts { @may_cost(plan, 0, start, price) }
   }
 
-  claim if succeeds and result is :flaw(flaw) {
-    @may_come_to(starts, plan, flaw.step, flaw.state)
-      and @goes_wrong(plan, flaw.step, flaw.state, flaw.reason)
-  }
+  claim if succeeds and result is :flaw(flaw) { @has_flaw(starts, plan, flaw) }
 
   if @find_flaw(starts, plan) is some(flaw) { return :flaw(flaw) }
   price = @price_of_working(starts, plan)

@@ -36,9 +36,7 @@ pub fn World.solve(
   max_sets: Size? = none,
 ) -> Answer<State, Action, Observation> fails SolveError uses nothing {
   claim if starts.is_empty() { fails :no_starts } else if max_sets is none { succeeds }
-  claim if succeeds and result is :plan(plan) {
-    every start in starts { @works_from(plan, 0, start) }
-  }
+  claim if succeeds and result is :plan(plan) { @works(starts, plan) }
 
   claim if succeeds and result is :unresolved(states) | :unresolved_among(states) {
     @has_no_plan(states) and @has_no_plan(starts) and every state in states { starts.has(state) }

@@ -28,7 +28,7 @@ pub fn World.solve_cheapest(
 ) -> CheapestAnswer<State, Action, Observation> fails SolveError uses nothing {
   claim if starts.is_empty() { fails :no_starts } else if max_sets is none { succeeds }
   claim if succeeds and result is :cheapest(plan, price) | :best_so_far(plan, price) {
-    @is_price(starts, plan, price) and every start in starts { @works_from(plan, 0, start) }
+    @is_price(starts, plan, price) and @works(starts, plan)
   }
 
   claim if succeeds and result is :cheapest(plan, _) { @is_cheapest_from(plan, 0, starts) }
@@ -116,8 +116,7 @@ type Priced<Action: Key + Copy + Owned, Observation: Key + Copy + Owned> {
 
 // Whether the plan works from every one of the starts, and that's its price.
 spec fn World.is_priced(self, starts: [State], priced: Priced<Action, Observation>) -> Bool {
-  @is_price(starts, priced.plan, priced.price)
-    and every start in starts { @works_from(priced.plan, 0, start) }
+  @is_price(starts, priced.plan, priced.price) and @works(starts, priced.plan)
 }
 
 // Checks a plan that a search has found, and prices it.

@@ -59,18 +59,13 @@ pub fn World.trim(
   plan: Plan<Action, Observation>,
 ) -> Trimming<State, Action, Observation> fails SolveError {
   claim if starts.is_empty() { fails :no_starts } else { succeeds }
-  claim if succeeds {
-    (result is :plan(_)) == every start in starts { @works_from(plan, 0, start) }
-  }
+  claim if succeeds { (result is :plan(_)) == @works(starts, plan) }
 
-  claim if succeeds and result is :flaw(flaw) {
-    @may_come_to(starts, plan, flaw.step, flaw.state)
-      and @goes_wrong(plan, flaw.step, flaw.state, flaw.reason)
-  }
+  claim if succeeds and result is :flaw(flaw) { @has_flaw(starts, plan, flaw) }
 
   // Trimming never breaks a plan, and leaves nothing idle.
   claim if succeeds and result is :plan(trimmed) {
-    @uses_all(starts, trimmed) and every start in starts { @works_from(trimmed, 0, start) }
+    @uses_all(starts, trimmed) and @works(starts, trimmed)
   }
 
   // No repair or precaution is lost, and any budget that was enough still is.

@@ -46,7 +46,6 @@ pub fn World.add(edit self, action: Action, from: State, to: State, seen: Observ
   }
 
   claim identical(@goals, old @goals)
-  claim every state: State { @is_goal(state) == (old self).is_goal(state) }
 
   // Costs that were given earlier apply to this outcome too.
   claim every other: Action {

@@ -111,9 +111,9 @@ spec fn Cut.arrives(self, at: Int, state: State) -> Bool {
 }
 
 proof fn Cut.is_safe_and_all_used(self) {
-  require @is_valid(), every start in @starts { @world.works_from(@plan, 0, start) }
+  require @is_valid(), @world.works(@starts, @plan)
 
-  claim every start in @starts { @world.works_from(@trimmed, 0, start) }
+  claim @world.works(@starts, @trimmed)
   claim every start in @starts { @world.runs_as(@trimmed, 0, @plan, 0, start) }
   claim every budget: Int {
     if @world.all_stay_within(@plan, 0, @starts, budget) {
