@@ -68,6 +68,8 @@ fn World.improve_on(
   numbering: Numbering<State, Action, Observation>,
   take search: Search,
 ) -> CheapestAnswer<State, Action, Observation> fails SolveError {
+  proved require @works(starts, ordinary)
+
   max_sets = search.max_sets
   var cheapest = CheapestSearch.new(search, numbering.costs_of(self))
   steps = cheapest.find_plan()
@@ -90,6 +92,8 @@ fn World.best_so_far(
   take ordinary: Plan<Action, Observation>,
   allowance: Size,
 ) -> CheapestAnswer<State, Action, Observation> fails SolveError {
+  proved require @works(starts, ordinary)
+
   rival = @without_last_resorts(starts, ordinary, allowance)
   if rival.price < found.price { return :best_so_far(rival.plan, rival.price) }
   :best_so_far(found.plan, found.price)
