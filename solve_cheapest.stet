@@ -60,7 +60,7 @@ pub fn World.solve_cheapest(
 }
 
 // Carries on from the search that found the ordinary plan, until it has the cheapest or runs out of
-// sets.
+// sets, and checks what it finds.
 fn World.improve_on(
   self,
   starts: [State],
@@ -78,7 +78,10 @@ fn World.improve_on(
     return @best_so_far(starts, found, ordinary, max_sets else panic("only a limit cuts it short"))
   }
 
-  @check_cheapest(starts, found.plan, numbering, cheapest, steps)
+  _ = take ordinary  // This frees it before the check, which is when memory peaks.
+  floors = numbering.floors_of(cheapest.floors())
+  points = numbering.points_of(cheapest.points(steps))
+  if not @shows_cheapest(floors, points, starts, found.plan) { panic("no plan is cheaper") }
   :cheapest(found.plan, found.price)
 }
 
@@ -97,20 +100,6 @@ fn World.best_so_far(
   rival = @without_last_resorts(starts, ordinary, allowance)
   if rival.price < found.price { return :best_so_far(rival.plan, rival.price) }
   :best_so_far(found.plan, found.price)
-}
-
-// Panics unless a finished search's evidence shows that its plan is cheapest at every point.
-fn World.check_cheapest(
-  self,
-  starts: [State],
-  plan: Plan<Action, Observation>,
-  numbering: Numbering<State, Action, Observation>,
-  cheapest: CheapestSearch,
-  steps: [Choice?],
-) {
-  floors = numbering.floors_of(cheapest.floors())
-  points = numbering.points_of(cheapest.points(steps))
-  if not @shows_cheapest(floors, points, starts, plan) { panic("no plan is cheaper") }
 }
 
 type Priced<Action: Key + Copy + Owned, Observation: Key + Copy + Owned> {
