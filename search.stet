@@ -261,10 +261,8 @@ fn Search.advance(edit self, take attempt: Attempt) {
     // What follows works for this set as it is, so the action would be for nothing.
     @mark_solved(attempt.set, first_step)
   } else {
-    @mark_solved(attempt.set, @add_step(Choice {
-      action: attempt.action,
-      branches: branches.sorted(),
-    }))
+    choice = Choice { action: attempt.action, branches: branches.sorted() }
+    @mark_solved(attempt.set, @add_step(choice))
   }
 }
 
